@@ -1,0 +1,196 @@
+// A simulated multicore machine. It jumps from one event to the next, and not cycle by cycle.
+//
+// A thread keeps its core until it blocks or reaches the end of its steps. Cores, locks and queues
+// serve their waiters in order of arrival, and threads that act in the same cycle go by number.
+import random
+import ./agenda { Agenda, Time }
+import ./workloads { BarrierId, LockId, QueueId, RoutineId, Workload }
+
+// Threads that wait for the same thing, first come first served.
+type Waiters = Deque<Int>
+
+type Thread {
+  group: Int,
+  next_step: Int = 0,
+  busy_until: Int = 0,
+  // With a generator for each thread, its calls cost the same however the threads interleave.
+  rng: random.Rng,
+}
+
+type LockState { is_held: Bool = false, waiters: Waiters = Deque() }
+type QueueState { items: Int = 0, pushers: Waiters = Deque(), poppers: Waiters = Deque() }
+type BarrierState { members: Int, waiters: Waiters = Deque() }
+
+pub data Usage { calls: Int = 0, cycles: Int = 0 }
+
+pub type Machine {
+  pub readonly clock: Int = 0,
+  pub readonly jobs: Int = 0,
+  pub readonly usage: List<Usage>,  // for each routine, counted as a call starts
+  workload: Workload,
+  threads: List<Thread>,
+  agenda: Agenda,  // the threads that have a core
+  idle_cores: Int,
+  runnable: Waiters = Deque(),  // the threads that only lack a core
+  locks: List<LockState>,
+  queues: List<QueueState>,
+  barriers: List<BarrierState>,
+}
+
+pub fn Machine.new(workload: Workload, seed: i128) -> Machine {
+  var threads = List<Thread>()
+  for index, group in workload.groups {
+    for _ in 0..group.count {
+      threads.push(Thread { group: index, rng: random.stream(seed, threads.size) })
+    }
+  }
+
+  var machine = Machine {
+    usage: workload.routines.map(_ => Usage {}),
+    workload,
+    agenda: Agenda.new(threads.size),
+    threads,
+    idle_cores: workload.cores,
+    locks: workload.locks.map(_ => LockState {}),
+    queues: workload.queues.map(_ => QueueState {}),
+    barriers: barriers_of(workload),
+  }
+
+  for thread in 0..machine.threads.size { machine.wake(thread) }
+  machine
+}
+
+// A barrier's members are the threads that have a step to wait at it.
+fn barriers_of(workload: Workload) -> List<BarrierState> {
+  var barriers = workload.barriers.map(_ => BarrierState { members: 0 })
+  for group in workload.groups {
+    used = group.steps.filter_map(step => if step is :wait(barrier) { barrier } else { none })
+    for barrier in Set.of(used) { barriers[Int(barrier)].members += group.count }
+  }
+
+  barriers
+}
+
+// Runs everything that happens before the deadline.
+pub fn Machine.run_until(edit self, deadline: Time) {
+  require deadline >= @clock
+
+  while @agenda.first_before(deadline) is some(thread) {
+    @clock = @threads[thread].busy_until
+    @take_steps(thread)
+  }
+
+  @clock = deadline
+}
+
+// Takes the thread's steps until it starts a routine or gives up its core.
+inline fn Machine.take_steps(edit self, thread: Int) {
+  group = @threads[thread].group
+  loop {
+    at = @threads[thread].next_step
+    if at == @workload.groups[group].steps.size {
+      @threads[thread].next_step = 0
+      if @runnable.is_empty() { continue }
+      @runnable.push_back(thread)
+      break
+    }
+
+    // A step that blocks is completed by the thread that ends the wait, so it's never retried.
+    @threads[thread].next_step = at + 1
+    match @workload.groups[group].steps[at] {
+      :run(routine) => return @call(thread, routine)
+      :acquire(lock) => if not @acquire(thread, lock) { break }
+      :release(lock) => @release(lock)
+      :push(queue) => if not @push(thread, queue) { break }
+      :pop(queue) => if not @pop(thread, queue) { break }
+      :wait(barrier) => if not @arrive(thread, barrier) { break }
+      :done => @jobs += 1
+    }
+  }
+
+  @leave_core(thread)
+}
+
+inline fn Machine.call(edit self, thread: Int, routine: RoutineId) {
+  low = @workload.routines[routine].min_cost
+  high = @workload.routines[routine].max_cost
+  cost = if low == high { low } else { @threads[thread].rng.between(low, high) }
+  edit usage = @usage[Int(routine)]
+  usage.calls += 1
+  usage.cycles += cost
+  @occupy(thread, cost)
+}
+
+// This and the other steps that can block return whether the thread may go on.
+fn Machine.acquire(edit self, thread: Int, id: LockId) -> Bool {
+  edit lock = @locks[Int(id)]
+  if lock.is_held {
+    lock.waiters.push_back(thread)
+    return false
+  }
+
+  lock.is_held = true
+  true
+}
+
+fn Machine.release(edit self, id: LockId) {
+  edit lock = @locks[Int(id)]
+  if lock.waiters.pop_front() is some(next) { @wake(next) } else { lock.is_held = false }
+}
+
+fn Machine.push(edit self, thread: Int, id: QueueId) -> Bool {
+  edit queue = @queues[Int(id)]
+  if queue.poppers.pop_front() is some(popper) {
+    @wake(popper)
+  } else if queue.items < @workload.queues[id].capacity {
+    queue.items += 1
+  } else {
+    queue.pushers.push_back(thread)
+    return false
+  }
+
+  true
+}
+
+fn Machine.pop(edit self, thread: Int, id: QueueId) -> Bool {
+  edit queue = @queues[Int(id)]
+  if queue.pushers.pop_front() is some(pusher) {
+    @wake(pusher)  // Its item replaces the one that's taken.
+  } else if queue.items > 0 {
+    queue.items -= 1
+  } else {
+    queue.poppers.push_back(thread)
+    return false
+  }
+
+  true
+}
+
+fn Machine.arrive(edit self, thread: Int, id: BarrierId) -> Bool {
+  edit barrier = @barriers[Int(id)]
+  if barrier.waiters.size + 1 < barrier.members {
+    barrier.waiters.push_back(thread)
+    return false
+  }
+
+  while @barriers[Int(id)].waiters.pop_front() is some(waiter) { @wake(waiter) }
+  true
+}
+
+fn Machine.wake(edit self, thread: Int) {
+  if @idle_cores == 0 { return @runnable.push_back(thread) }
+  @idle_cores -= 1
+  @take_core(thread)
+}
+
+fn Machine.leave_core(edit self, thread: Int) {
+  @agenda.remove(thread)
+  if @runnable.pop_front() is some(next) { @take_core(next) } else { @idle_cores += 1 }
+}
+
+fn Machine.take_core(edit self, thread: Int) { @occupy(thread, 0) }
+
+inline fn Machine.occupy(edit self, thread: Int, cycles: Int) {
+  @threads[thread].busy_until = @clock + cycles
+  @agenda.schedule(thread, Time(@clock + cycles))
+}

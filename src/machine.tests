@@ -1,0 +1,59 @@
+import ./samples
+
+// A job that's due in cycle 1,000 is counted, so the answers are easy to work out by hand.
+fn jobs_in_1000_cycles(lines: Str) -> Int {
+  var machine = Machine.new(samples.parse(lines), 1)
+  machine.run_until(1001)
+  machine.jobs
+}
+
+test "threads run side by side, as far as the cores allow" {
+  expect jobs_in_1000_cycles("cores 1; routine a 10; thread t; run a; done") == 100
+  expect jobs_in_1000_cycles("cores 8; routine a 10; thread t 3; run a; done") == 300
+  expect jobs_in_1000_cycles("cores 2; routine a 10; thread t 3; run a; done") == 200
+}
+
+test "threads take turns on a core" {
+  lines = "cores 1; routine a 10; routine b 40; thread hog; run b; thread t; run a; done"
+  expect jobs_in_1000_cycles(lines) == 20
+}
+
+test "a lock lets one thread in at a time" {
+  lines = "cores 4; routine a 10; lock l; thread t 4; acquire l; run a; release l; done"
+  expect jobs_in_1000_cycles(lines) == 100
+}
+
+test "a full queue holds its producer back" {
+  capacity = each(0, 1, 7)
+  expect jobs_in_1000_cycles("""
+    cores 2; routine fast 1; routine slow 100; queue q {capacity}
+    thread producer; run fast; push q; done
+    thread consumer; pop q; run slow
+    """)
+    == 10 + capacity
+}
+
+test "an empty queue holds its consumers back" {
+  expect jobs_in_1000_cycles("""
+    cores 4; routine fast 1; routine slow 100; queue q 5
+    thread producer; run slow; push q
+    thread consumer 2; pop q; done; run fast
+    """)
+    == 10
+}
+
+test "a barrier makes its members wait for the slowest" {
+  expect jobs_in_1000_cycles("""
+    cores 4; routine fast 1; routine slow 50; barrier b
+    thread hare 3; run fast; wait b; wait b; done
+    thread tortoise; run slow; wait b; wait b
+    """)
+    == 60
+}
+
+test "costs are drawn from the whole range" {
+  var machine = Machine.new(samples.parse("cores 1; routine a 1..3; thread t; run a; done"), 1)
+  machine.run_until(20_000)
+  expect 9_900 <= machine.usage[0].calls <= 10_100
+  expect 20_000 <= machine.usage[0].cycles <= 20_002
+}
