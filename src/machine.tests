@@ -1,3 +1,4 @@
+import ./plain_machine { PlainMachine }
 import ./samples
 
 // A job that's due in cycle 1,000 is counted, so the answers are easy to work out by hand.
@@ -56,4 +57,15 @@ test "costs are drawn from the whole range" {
   machine.run_until(20_000)
   expect 9_900 <= machine.usage[0].calls <= 10_100
   expect 20_000 <= machine.usage[0].cycles <= 20_002
+}
+
+test "the machine agrees with one that goes cycle by cycle" (seed: u32, is_tangled: Bool) {
+  workload = samples.generate(seed, is_tangled)
+  var machine = Machine.new(workload, seed), plain = PlainMachine.new(workload, seed)
+  for deadline in 0..400 by 37 {
+    machine.run_until(deadline)
+    plain.run_until(deadline)
+    expect (machine.clock, machine.jobs) == (plain.clock, plain.jobs)
+    expect machine.usage.map(usage => usage.cycles) == plain.routine_cycles
+  }
 }

@@ -1,0 +1,130 @@
+// A slow and obvious machine to test the real one against. It goes cycle by cycle, searches every
+// thread for whatever it needs, and shares no code with the real one.
+import random
+import ./workloads { Step, Workload }
+
+type State = on_core | needs_core | blocked(Step)
+
+type Thread {
+  steps: List<Step>,
+  rng: random.Rng,
+  at: Int = 0,
+  state: State = :needs_core,
+  ticket: Int,  // orders the threads that wait for the same thing
+  work_left: Int = 0,
+}
+
+pub type PlainMachine {
+  pub clock: Int = 0,
+  pub jobs: Int = 0,
+  pub routine_cycles: List<Int>,
+  workload: Workload,
+  threads: List<Thread> = [],
+  tickets: Int = 0,
+  is_held: List<Bool>,
+  items: List<Int>,
+}
+
+pub fn PlainMachine.new(workload: Workload, seed: Int) -> PlainMachine {
+  var machine = PlainMachine {
+    routine_cycles: workload.routines.map(_ => 0),
+    workload,
+    is_held: workload.locks.map(_ => false),
+    items: workload.queues.map(_ => 0),
+  }
+
+  for group in workload.groups {
+    for _ in 0..group.count {
+      rng = random.stream(seed, machine.threads.size)
+      machine.threads.push(Thread { steps: group.steps, rng, ticket: machine.tickets })
+      machine.tickets += 1
+    }
+  }
+
+  machine.share_out_cores()
+  machine
+}
+
+pub fn PlainMachine.run_until(edit self, deadline: Int) {
+  while @clock < deadline {
+    while @threads.find_where(thread => thread.can_act()) is some(id) {
+      while @threads[id].can_act() { @step(id) }
+      @share_out_cores()
+    }
+
+    @clock += 1
+    for edit thread in @threads {
+      if thread.work_left > 0 { thread.work_left -= 1 }
+    }
+  }
+}
+
+fn Thread.can_act(self) -> Bool { @state == :on_core and @work_left == 0 }
+
+fn PlainMachine.step(edit self, id: Int) {
+  if @threads[id].at == @threads[id].steps.size {
+    @threads[id].at = 0
+    if @first_in(:needs_core) is not none { @enter(id, :needs_core) }
+    return
+  }
+
+  step = @threads[id].steps[@threads[id].at]
+  @threads[id].at += 1
+  match step {
+    :run(routine) => {
+      low = @workload.routines[routine].min_cost
+      high = @workload.routines[routine].max_cost
+      cost = if low == high { low } else { @threads[id].rng.between(low, high) }
+      @routine_cycles[Int(routine)] += cost
+      @threads[id].work_left = cost
+    }
+    :acquire(lock) => {
+      if @is_held[Int(lock)] { @enter(id, :blocked(step)) }
+      @is_held[Int(lock)] = true
+    }
+    :release(lock) => @is_held[Int(lock)] = @unblock(:acquire(lock))
+    :push(queue) => {
+      if @unblock(:pop(queue)) { return }
+      is_full = @items[Int(queue)] == @workload.queues[queue].capacity
+      if is_full { @enter(id, :blocked(step)) } else { @items[Int(queue)] += 1 }
+    }
+    :pop(queue) => {
+      if @unblock(:push(queue)) { return }
+      if @items[Int(queue)] == 0 { @enter(id, :blocked(step)) } else { @items[Int(queue)] -= 1 }
+    }
+    :wait(_) => {
+      members = @threads.count(thread => thread.steps.has(step))
+      arrived = @threads.count(thread => thread.state == :blocked(step))
+      if arrived + 1 < members { return @enter(id, :blocked(step)) }
+      for _ in 0..arrived { _ = @unblock(step) }
+    }
+    :done => @jobs += 1
+  }
+}
+
+// Returns false if no thread is blocked at this step.
+fn PlainMachine.unblock(edit self, step: Step) -> Bool {
+  id = @first_in(:blocked(step)) else return false
+  @enter(id, :needs_core)
+  @share_out_cores()
+  true
+}
+
+fn PlainMachine.share_out_cores(edit self) {
+  while @threads.count(thread => thread.state == :on_core) < @workload.cores {
+    id = @first_in(:needs_core) else return
+    @enter(id, :on_core)
+  }
+}
+
+fn PlainMachine.enter(edit self, id: Int, state: State) {
+  @threads[id].state = state
+  @threads[id].ticket = @tickets
+  @tickets += 1
+}
+
+fn PlainMachine.first_in(self, state: State) -> Int? {
+  tickets = @threads.filter(thread => thread.state == state).map(thread => thread.ticket)
+  first = try tickets.min()
+  @threads.find_where(thread => thread.ticket == first)
+}
