@@ -2,6 +2,8 @@
 //
 // A thread keeps its core until it blocks or reaches the end of its steps. Cores, locks and queues
 // serve their waiters in order of arrival, and threads that act in the same cycle go by number.
+part deadlock
+
 import random
 import ./agenda { Agenda, Time }
 import ./workloads { BarrierId, LockId, QueueId, RoutineId, Workload }
@@ -17,7 +19,7 @@ type Thread {
   rng: random.Rng,
 }
 
-type LockState { is_held: Bool = false, waiters: Waiters = Deque() }
+type LockState { holder: Int? = none, waiters: Waiters = Deque() }
 type QueueState { items: Int = 0, pushers: Waiters = Deque(), poppers: Waiters = Deque() }
 type BarrierState { members: Int, waiters: Waiters = Deque() }
 
@@ -124,18 +126,19 @@ inline fn Machine.call(edit self, thread: Int, routine: RoutineId) {
 // This and the other steps that can block return whether the thread may go on.
 fn Machine.acquire(edit self, thread: Int, id: LockId) -> Bool {
   edit lock = @locks[Int(id)]
-  if lock.is_held {
+  if lock.holder is not none {
     lock.waiters.push_back(thread)
     return false
   }
 
-  lock.is_held = true
+  lock.holder = thread
   true
 }
 
 fn Machine.release(edit self, id: LockId) {
   edit lock = @locks[Int(id)]
-  if lock.waiters.pop_front() is some(next) { @wake(next) } else { lock.is_held = false }
+  lock.holder = lock.waiters.pop_front()
+  if lock.holder is some(next) { @wake(next) }
 }
 
 fn Machine.push(edit self, thread: Int, id: QueueId) -> Bool {

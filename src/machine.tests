@@ -69,3 +69,45 @@ test "the machine agrees with one that goes cycle by cycle" (seed: u32, is_tangl
     expect machine.usage.map(usage => usage.cycles) == plain.routine_cycles
   }
 }
+
+fn deadlock_after_1000_cycles(lines: Str) -> Text? {
+  var machine = Machine.new(samples.parse("cores 4; routine a 10; {lines}"), 1)
+  machine.run_until(1000)
+  machine.deadlock()
+}
+
+test "locks that are taken in opposite orders deadlock, even if another thread carries on" {
+  bystander = each("", "thread bystander; run a; done")
+  expect deadlock_after_1000_cycles("""
+    lock x; lock y; {bystander}
+    thread one; acquire x; run a; acquire y; release y; release x; done
+    thread two; acquire y; run a; acquire x; release x; release y
+    """)
+    == "one is stuck at `acquire y`; two is stuck at `acquire x`"
+}
+
+test deadlock_after_1000_cycles {
+  "queue q 3; thread t 2; run a; push q; done" => "t is stuck at `push q`"
+  "queue q 3; thread t; pop q; run a; done"    => "t is stuck at `pop q`"
+  "barrier b; queue q 0; thread t; run a; wait b; done; thread u; pop q; run a; wait b" => "t is stuck at `wait b`; u is stuck at `pop q`"
+  "routine long 9999; barrier b; thread t; run a; wait b; done; thread u; run long; wait b" => none
+}
+
+fn Thread.progress(self) -> (Int, Int) { (@next_step, @busy_until) }
+
+test "a deadlock is found when no thread can act, and only names threads that never act again" (
+  seed: u32,
+  is_tangled: Bool,
+) {
+  var machine = Machine.new(samples.generate(seed, is_tangled), seed)
+  var stuck = List<Int>()
+  for deadline in 0..1000 by 7 {
+    before = stuck.map(thread => machine.threads[thread].progress())
+    machine.run_until(deadline)
+    expect stuck.map(thread => machine.threads[thread].progress()) == before
+
+    stuck = machine.stuck_threads()
+    if not is_tangled { expect stuck.is_empty() }
+    if machine.idle_cores == machine.workload.cores { expect stuck.size == machine.threads.size }
+  }
+}

@@ -43,3 +43,16 @@ pub fn Workload.thread_count(self) -> Int { @groups.sum(group => group.count) }
 pub fn Workload.find_routine(self, name: Str) -> RoutineId? {
   RoutineId.at(@routines, try @routines.find_where(routine => routine.name == name))
 }
+
+// Returns the step as it's written in a file.
+pub fn Workload.describe(self, step: Step) -> Text {
+  match step {
+    :run(routine) => "run {@routines[routine].name}"
+    :acquire(lock) => "acquire {@locks[lock]}"
+    :release(lock) => "release {@locks[lock]}"
+    :push(queue) => "push {@queues[queue].name}"
+    :pop(queue) => "pop {@queues[queue].name}"
+    :wait(barrier) => "wait {@barriers[barrier]}"
+    :done => "done"
+  }
+}
