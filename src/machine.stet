@@ -25,10 +25,13 @@ type BarrierState { members: Int, waiters: Waiters = Deque() }
 
 pub data Usage { calls: Int = 0, cycles: Int = 0 }
 
+// The machine's totals since it started.
+pub data Reading { clock: Int, jobs: Int, usage: List<Usage> }
+
 pub type Machine {
-  pub readonly clock: Int = 0,
-  pub readonly jobs: Int = 0,
-  pub readonly usage: List<Usage>,  // for each routine, counted as a call starts
+  clock: Int = 0,
+  jobs: Int = 0,
+  usage: List<Usage>,  // for each routine, counted as a call starts
   workload: Workload,
   threads: List<Thread>,
   agenda: Agenda,  // the threads that have a core
@@ -72,6 +75,8 @@ fn barriers_of(workload: Workload) -> List<BarrierState> {
 
   barriers
 }
+
+pub fn Machine.reading(self) -> Reading { Reading { clock: @clock, jobs: @jobs, usage: @usage } }
 
 // Runs everything that happens before the deadline.
 pub fn Machine.run_until(edit self, deadline: Time) {

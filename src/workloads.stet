@@ -44,6 +44,11 @@ pub fn Workload.find_routine(self, name: Str) -> RoutineId? {
   RoutineId.at(@routines, try @routines.find_where(routine => routine.name == name))
 }
 
+pub fn Workload.called_routines(self) -> Set<RoutineId> {
+  steps = @groups.flat_map(group => group.steps)
+  Set.of(steps.filter_map(step => if step is :run(routine) { routine } else { none }))
+}
+
 // Returns the step as it's written in a file.
 pub fn Workload.describe(self, step: Step) -> Text {
   match step {
