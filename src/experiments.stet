@@ -61,13 +61,16 @@ const affordable_calls = 1_000_000
 pub fn choose_length(workload: Workload, seed: Int) -> Int {
   wanted_jobs = max(ample_jobs, ample_jobs_per_thread * workload.thread_count())
   called = workload.called_routines()
+  var bench = Bench { workload, length: 1, seed }
   for exponent in 0..length_limit.ilog10() {
     for digit in [1, 2, 5] {
-      length = digit * 10.pow(exponent)
-      pilot = Bench { workload, length, seed }.measure(0)
+      bench.length = digit * 10.pow(exponent)
+      pilot = bench.measure(0)
       is_ample = pilot.jobs >= wanted_jobs
         and called.all(routine => pilot.usage[Int(routine)].calls >= ample_calls_per_routine)
-      if is_ample or pilot.usage.sum(usage => usage.calls) >= affordable_calls { return length }
+      if is_ample or pilot.usage.sum(usage => usage.calls) >= affordable_calls {
+        return bench.length
+      }
     }
   }
 
