@@ -2,11 +2,25 @@
 //
 // A thread keeps its core until it blocks or reaches the end of its steps. Cores, locks and queues
 // serve their waiters in order of arrival, and threads that act in the same cycle go by number.
+//
+// The clock runs on through inserted delays, and the *effective time* is the clock less those
+// delays. A thread always pauses for what it owes before it takes a step, so steps happen in the
+// order that they would if the routine were really faster.
 part deadlock
 
 import random
 import ./agenda { Agenda, Time }
+import ./delays { Account, Ledger }
 import ./workloads { BarrierId, LockId, QueueId, RoutineId, Workload }
+
+// It stops short of 100, since a thread could then go round forever in no time.
+pub type Percent = Int where 1 <= it <= 99
+
+// A virtual speedup delays the other threads, and a real one lowers the routine's cost.
+pub type Method = virtual | real
+
+// Saves `percent` of the routine's cycles.
+pub data Speedup { routine: RoutineId, percent: Percent, method: Method }
 
 // Threads that wait for the same thing, first come first served.
 type Waiters = Deque<Int>
@@ -15,6 +29,7 @@ type Thread {
   group: Int,
   next_step: Int = 0,
   busy_until: Int = 0,
+  saved_hundredths: Int = 0,  // what's left over from rounding its savings down to whole cycles
   // With a generator for each thread, its calls cost the same however the threads interleave.
   rng: random.Rng,
 }
@@ -26,15 +41,23 @@ type BarrierState { members: Int, waiters: Waiters = Deque() }
 pub data Usage { calls: Int = 0, cycles: Int = 0 }
 
 // The machine's totals since it started.
-pub data Reading { clock: Int, jobs: Int, usage: List<Usage> }
+pub data Reading {
+  clock: Int,
+  inserted: Int,
+  jobs: Int,
+  usage: List<Usage>,
+  accounts: List<Account>,
+}
 
 pub type Machine {
   clock: Int = 0,
   jobs: Int = 0,
   usage: List<Usage>,  // for each routine, counted as a call starts
   workload: Workload,
+  speedup: Speedup?,
+  ledger: Ledger,
   threads: List<Thread>,
-  agenda: Agenda,  // the threads that have a core
+  agenda: Agenda,  // the threads that have a core, by effective time
   idle_cores: Int,
   runnable: Waiters = Deque(),  // the threads that only lack a core
   locks: List<LockState>,
@@ -42,7 +65,7 @@ pub type Machine {
   barriers: List<BarrierState>,
 }
 
-pub fn Machine.new(workload: Workload, seed: i128) -> Machine {
+pub fn Machine.new(workload: Workload, seed: i128, speedup: Speedup? = none) -> Machine {
   var threads = List<Thread>()
   for index, group in workload.groups {
     for _ in 0..group.count {
@@ -53,6 +76,8 @@ pub fn Machine.new(workload: Workload, seed: i128) -> Machine {
   var machine = Machine {
     usage: workload.routines.map(_ => Usage {}),
     workload,
+    speedup,
+    ledger: Ledger.new(threads.size),
     agenda: Agenda.new(threads.size),
     threads,
     idle_cores: workload.cores,
@@ -76,18 +101,26 @@ fn barriers_of(workload: Workload) -> List<BarrierState> {
   barriers
 }
 
-pub fn Machine.reading(self) -> Reading { Reading { clock: @clock, jobs: @jobs, usage: @usage } }
+pub fn Machine.reading(self) -> Reading {
+  Reading {
+    clock: @clock,
+    inserted: @ledger.total,
+    jobs: @jobs,
+    usage: @usage,
+    accounts: @ledger.accounts,
+  }
+}
 
-// Runs everything that happens before the deadline.
+// Runs everything that happens before the effective time reaches the deadline.
 pub fn Machine.run_until(edit self, deadline: Time) {
-  require deadline >= @clock
+  require deadline >= @clock - @ledger.total
 
   while @agenda.first_before(deadline) is some(thread) {
-    @clock = @threads[thread].busy_until
+    @clock = @threads[thread].busy_until + @ledger.pay(thread)
     @take_steps(thread)
   }
 
-  @clock = deadline
+  @clock = deadline + @ledger.total
 }
 
 // Takes the thread's steps until it starts a routine or gives up its core.
@@ -121,11 +154,27 @@ inline fn Machine.take_steps(edit self, thread: Int) {
 inline fn Machine.call(edit self, thread: Int, routine: RoutineId) {
   low = @workload.routines[routine].min_cost
   high = @workload.routines[routine].max_cost
-  cost = if low == high { low } else { @threads[thread].rng.between(low, high) }
+  var cost: Int = if low == high { low } else { @threads[thread].rng.between(low, high) }
+  if @speedup is some(speedup) and speedup.routine == routine {
+    saved = @threads[thread].saving(cost, speedup.percent)
+    match speedup.method {
+      // This can't wait until the call ends, or another thread could get ahead in the meantime.
+      :virtual => @ledger.insert(thread, saved)
+      :real => cost -= saved
+    }
+  }
+
   edit usage = @usage[Int(routine)]
   usage.calls += 1
   usage.cycles += cost
   @occupy(thread, cost)
+}
+
+// Carries the fraction of a cycle over to the next call, so that a cheap routine gets faster too.
+fn Thread.saving(edit self, cost: Int, percent: Percent) -> Int {
+  hundredths = cost * percent + @saved_hundredths
+  @saved_hundredths = hundredths % 100
+  hundredths / 100
 }
 
 // This and the other steps that can block return whether the thread may go on.
@@ -193,12 +242,18 @@ fn Machine.wake(edit self, thread: Int) {
 
 fn Machine.leave_core(edit self, thread: Int) {
   @agenda.remove(thread)
+  @ledger.block(thread)
   if @runnable.pop_front() is some(next) { @take_core(next) } else { @idle_cores += 1 }
 }
 
-fn Machine.take_core(edit self, thread: Int) { @occupy(thread, 0) }
+fn Machine.take_core(edit self, thread: Int) {
+  @ledger.wake(thread)
+  @occupy(thread, 0)
+}
 
+// The thread owes nothing now. A later delay puts off its next step and adds to the total by the
+// same amount, so its effective time stays put, and the agenda never has to be reordered.
 inline fn Machine.occupy(edit self, thread: Int, cycles: Int) {
   @threads[thread].busy_until = @clock + cycles
-  @agenda.schedule(thread, Time(@clock + cycles))
+  @agenda.schedule(thread, Time(@clock + cycles - @ledger.total))
 }

@@ -59,15 +59,83 @@ test "costs are drawn from the whole range" {
   expect 20_000 <= machine.usage[0].cycles <= 20_002
 }
 
-test "the machine agrees with one that goes cycle by cycle" (seed: u32, is_tangled: Bool) {
+type RoutineNumber = Int where 0 <= it <= 2
+
+test "the machine agrees with one that goes cycle by cycle, and has no delay counters" (
+  seed: u32,
+  is_tangled: Bool,
+  change: (RoutineNumber, Percent, Method)?,
+) {
   workload = samples.generate(seed, is_tangled)
-  var machine = Machine.new(workload, seed), plain = PlainMachine.new(workload, seed)
+  speedup = change.map(((number, percent, method)) => Speedup {
+    routine: RoutineId.at(workload.routines, number),
+    percent,
+    method,
+  })
+
+  var machine = Machine.new(workload, seed, speedup)
+  var plain = PlainMachine.new(workload, seed, speedup)
   for deadline in 0..400 by 37 {
     machine.run_until(deadline)
     plain.run_until(deadline)
-    expect (machine.clock, machine.jobs) == (plain.clock, plain.jobs)
+    expect (machine.clock, machine.ledger.total, machine.jobs)
+      == (plain.clock, plain.inserted, plain.jobs)
     expect machine.usage.map(usage => usage.cycles) == plain.routine_cycles
   }
+}
+
+test "a virtual speedup completes each job in the same effective cycle as a real one" (
+  seed: u32,
+  is_tangled: Bool,
+  number: RoutineNumber,
+  percent: Percent,
+) {
+  workload = samples.generate(seed, is_tangled)
+  routine = RoutineId.at(workload.routines, number)
+  var paused = Machine.new(workload, seed, Speedup { routine, percent, method: :virtual })
+  var lowered = Machine.new(workload, seed, Speedup { routine, percent, method: :real })
+  for deadline in 0..1000 {
+    paused.run_until(deadline)
+    lowered.run_until(deadline)
+    expect paused.jobs == lowered.jobs
+  }
+
+  // What was inserted is just what the real speedup saved, and the real one inserts nothing.
+  saved = paused.usage[number].cycles - lowered.usage[number].cycles
+  expect paused.ledger.total == saved and paused.clock - saved == lowered.clock
+  expect lowered.ledger.total == 0
+}
+
+fn sped_up(lines: Str, name: Str, percent: Percent, method: Method) -> Machine {
+  workload = samples.parse(lines)
+  routine = workload.find_routine(name) else panic("it's declared")
+  Machine.new(workload, 1, Speedup { routine, percent, method })
+}
+
+test "a thread pauses for a delay if it's running, and not if it's blocked" {
+  lines = """
+    cores 3; routine slow 100; routine fast 10; queue q 0
+    thread consumer; pop q; run fast; done
+    thread producer; run slow; push q
+    thread bystander; run fast
+    """
+  var machine = sped_up(lines, "slow", 40, :virtual)
+
+  // The first call of slow ends at 100 on the clock, and its delay of 40 puts that at 60. The
+  // consumer waited for it, so it only pauses for the second call, which starts as it wakes.
+  machine.run_until(71)
+  expect (machine.clock, machine.jobs) == (71 + 80, 1)
+  expect machine.ledger.accounts == [
+    Account { sat_through: 40, paused: 40, is_blocked: true },
+    Account { own: 80, is_blocked: false },
+    Account { paused: 80, is_blocked: false },
+  ]
+}
+
+test "a routine of one cycle can be sped up" {
+  var machine = sped_up("cores 1; routine a 1; thread t; run a; done", "a", 75, each(Method.all))
+  machine.run_until(100)
+  expect machine.jobs == 396
 }
 
 fn deadlock_after_1000_cycles(lines: Str) -> Text? {

@@ -1,6 +1,8 @@
 // A slow and obvious machine to test the real one against. It goes cycle by cycle, searches every
-// thread for whatever it needs, and shares no code with the real one.
+// thread for whatever it needs, and shares no code with the real one. It has no delay counters: a
+// delay is added at once to the pause of each other thread that has a core.
 import random
+import ./machine { Speedup }
 import ./workloads { Step, Workload }
 
 type State = on_core | needs_core | blocked(Step)
@@ -12,23 +14,28 @@ type Thread {
   state: State = :needs_core,
   ticket: Int,  // orders the threads that wait for the same thing
   work_left: Int = 0,
+  pause_left: Int = 0,
+  full_cost: Int = 0,  // of all its calls of the routine that's sped up
 }
 
 pub type PlainMachine {
   pub clock: Int = 0,
+  pub inserted: Int = 0,
   pub jobs: Int = 0,
   pub routine_cycles: List<Int>,
   workload: Workload,
+  speedup: Speedup?,
   threads: List<Thread> = [],
   tickets: Int = 0,
   is_held: List<Bool>,
   items: List<Int>,
 }
 
-pub fn PlainMachine.new(workload: Workload, seed: Int) -> PlainMachine {
+pub fn PlainMachine.new(workload: Workload, seed: Int, speedup: Speedup?) -> PlainMachine {
   var machine = PlainMachine {
     routine_cycles: workload.routines.map(_ => 0),
     workload,
+    speedup,
     is_held: workload.locks.map(_ => false),
     items: workload.queues.map(_ => 0),
   }
@@ -46,20 +53,30 @@ pub fn PlainMachine.new(workload: Workload, seed: Int) -> PlainMachine {
 }
 
 pub fn PlainMachine.run_until(edit self, deadline: Int) {
-  while @clock < deadline {
+  while @clock - @inserted < deadline {
     while @threads.find_where(thread => thread.can_act()) is some(id) {
-      while @threads[id].can_act() { @step(id) }
+      // Starting a routine ends a thread's turn, even if a speedup has left it no cycles to run.
+      while @threads[id].can_act() {
+        is_call = @threads[id].steps.get(@threads[id].at) is some(:run(_))
+        @step(id)
+        if is_call { break }
+      }
+
       @share_out_cores()
     }
 
     @clock += 1
     for edit thread in @threads {
-      if thread.work_left > 0 { thread.work_left -= 1 }
+      if thread.work_left > 0 {
+        thread.work_left -= 1
+      } else if thread.pause_left > 0 {
+        thread.pause_left -= 1
+      }
     }
   }
 }
 
-fn Thread.can_act(self) -> Bool { @state == :on_core and @work_left == 0 }
+fn Thread.can_act(self) -> Bool { @state == :on_core and @work_left == 0 and @pause_left == 0 }
 
 fn PlainMachine.step(edit self, id: Int) {
   if @threads[id].at == @threads[id].steps.size {
@@ -75,8 +92,9 @@ fn PlainMachine.step(edit self, id: Int) {
       low = @workload.routines[routine].min_cost
       high = @workload.routines[routine].max_cost
       cost = if low == high { low } else { @threads[id].rng.between(low, high) }
-      @routine_cycles[Int(routine)] += cost
       @threads[id].work_left = cost
+      if @speedup is some(speedup) and speedup.routine == routine { @speed_up(id, cost, speedup) }
+      @routine_cycles[Int(routine)] += @threads[id].work_left
     }
     :acquire(lock) => {
       if @is_held[Int(lock)] { @enter(id, :blocked(step)) }
@@ -99,6 +117,21 @@ fn PlainMachine.step(edit self, id: Int) {
       for _ in 0..arrived { _ = @unblock(step) }
     }
     :done => @jobs += 1
+  }
+}
+
+fn PlainMachine.speed_up(edit self, id: Int, cost: Int, speedup: Speedup) {
+  saved_before = @threads[id].full_cost * speedup.percent / 100
+  @threads[id].full_cost += cost
+  saved = @threads[id].full_cost * speedup.percent / 100 - saved_before
+  if speedup.method == :real {
+    @threads[id].work_left -= saved
+    return
+  }
+
+  @inserted += saved
+  for other, edit thread in @threads {
+    if other != id and thread.state == :on_core { thread.pause_left += saved }
   }
 }
 
