@@ -80,6 +80,19 @@ pub fn Ledger.wake(edit self, thread: Int) {
   account.is_blocked = false
 }
 
+// Returns the account as it will stand once the thread has paid or woken.
+pub fn Ledger.statement(self, thread: Int) -> Account {
+  // Each cycle of delay is accounted for exactly once.
+  claim result.own + result.paused + result.sat_through == @total
+  claim result.own == @accounts[thread].own
+  claim result.paused == @accounts[thread].paused + @debt(thread)
+
+  var account = @accounts[thread]
+  behind = @total - account.counter()
+  if account.is_blocked { account.sat_through += behind } else { account.paused += behind }
+  account
+}
+
 fn Ledger.is_settled(self, thread: Int) -> Bool {
   not @accounts[thread].is_blocked and @accounts[thread].counter() == @total
 }

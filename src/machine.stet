@@ -101,19 +101,24 @@ fn barriers_of(workload: Workload) -> List<BarrierState> {
   barriers
 }
 
+pub fn Machine.effective_time(self) -> Int { @clock - @ledger.total }
+
 pub fn Machine.reading(self) -> Reading {
+  claim result.clock - result.inserted == @effective_time()
+
   Reading {
     clock: @clock,
     inserted: @ledger.total,
     jobs: @jobs,
     usage: @usage,
-    accounts: @ledger.accounts,
+    accounts: List.filled_by(@threads.size, thread => @ledger.statement(thread)),
   }
 }
 
 // Runs everything that happens before the effective time reaches the deadline.
 pub fn Machine.run_until(edit self, deadline: Time) {
-  require deadline >= @clock - @ledger.total
+  require deadline >= @effective_time()
+  claim @effective_time() == deadline
 
   while @agenda.first_before(deadline) is some(thread) {
     @clock = @threads[thread].busy_until + @ledger.pay(thread)

@@ -3,20 +3,25 @@ import cli
 import io
 import system
 import ./experiments { Bench, Deadlock }
+import ./machine { Percent, Speedup }
 import ./parser
 import ./report
 
 // Predicts which routine of a threaded program is worth optimizing.
 data Options {
-  cycles: Length?,  // measure each experiment for N cycles (default: what suits the program)
-  seed: Int = 1,    // seed the random numbers
+  cycles: Length?,  // measure N cycles in each experiment, and not as many as suit the program
+  min_jobs: JobCount = 100,  // an experiment with fewer jobs is inconclusive
+  seed: Int = 1,  // seed the random numbers
   command: Command,
 }
 
 type Command =
   | run(file: cli.File)  // show the throughput and the busiest routines
+  // run one experiment, and show its delays
+  | experiment(file: cli.File, routine: Text, percent: Percent)
 
 type Length = Int where 1 <= it <= experiments.length_limit
+type JobCount = Int where it >= 1
 
 Options is cli.Cli { command as "COMMAND" }
 
@@ -36,15 +41,26 @@ fn load(file: cli.File, options: Options) -> Bench {
     fail BadInput { message: "{place}: {e.message}" }
   }
 
-  length = options.cycles else experiments.choose_length(workload, options.seed)
-  Bench { workload, length, seed: options.seed }
+  length = options.cycles else experiments.choose_length(workload, options.seed, options.min_jobs)
+  Bench { workload, length, seed: options.seed, min_jobs: options.min_jobs }
+}
+
+fn virtual_speedup(bench: Bench, name: Str, percent: Percent) -> Speedup {
+  routine = bench.workload.find_routine(name)
+    else fail BadInput { message: "the program has no routine named {name}" }
+  Speedup { routine, percent, method: :virtual }
 }
 
 fn carry_out(options: Options) -> (Text, Exit) {
   match options.command {
     :run(file) => {
       bench = load(file, options)
-      (report.busy_profile(bench.workload, bench.measure(0)), :success)
+      (report.busy_profile(bench, bench.observe(0, none)), :success)
+    }
+    :experiment(file, routine, percent) => {
+      bench = load(file, options)
+      speedup = virtual_speedup(bench, routine, percent)
+      (report.experiment(bench, speedup, bench.observe(0, speedup)), :success)
     }
   }
 }

@@ -16,9 +16,26 @@ const pipeline = """
     done
   """
 
+// Whenever one runner has the baton, the other is blocked.
+const relay = """
+  cores 3
+  routine carry 100
+  routine cheer 50
+  lock baton
+  thread runner 2
+    acquire baton
+    run carry
+    run cheer
+    release baton
+    done
+  thread bystander
+    run cheer
+  """
+
 fn with_tool(scene: fn()) {
   files: List<(Str, [u8])> = [
     ("pipeline", pipeline),
+    ("relay", relay),
     ("typo", "cores 1\nrutine a 1"),
     ("empty", ""),
     ("stuck", "cores 1\nroutine a 1\nqueue q 1\nthread t\nrun a\npop q\ndone"),
@@ -47,6 +64,42 @@ test "run shows the throughput and the busiest routines" with scenarios {
   })
 }
 
+test "experiment shows the subtraction, and each thread's delays" with scenarios {
+  with_tool(() => {
+    expect run_command("experiment relay carry 50 --cycles 20000") == CommandResult {
+      stdout: """
+        Experiment: carry sped up by 50%
+
+        cycles on the clock   30,000
+        less inserted delays  10,000
+        effective cycles      20,000
+
+        200 jobs in 20,000 cycles: 10,000 jobs per million cycles
+
+        thread     inserted  paused for  sat through blocked
+        runner 1      5,000           0                5,000
+        runner 2      5,000           0                5,000
+        bystander         0      10,000                    0
+
+        """,
+    }
+  })
+}
+
+test "an experiment with one job too few is labeled inconclusive" with scenarios {
+  with_tool(() => {
+    command = each("run pipeline", "experiment pipeline crunch 50")
+    expect run_command("{command} --cycles 20000").stdout
+      .contains("100 jobs in 20,000 cycles: 5,000 jobs")
+    expect run_command("{command} --cycles 19800").stdout
+      .contains("99 jobs in 19,800 cycles: inconclusive (fewer than 100 jobs)")
+    expect run_command("{command} --cycles 200 --min-jobs 1").stdout
+      .contains("0 jobs in 200 cycles: inconclusive (fewer than 1 job)")
+    expect run_command("{command} --cycles 4000 --min-jobs 20").stdout
+      .contains("20 jobs in 4,000 cycles: 5,000 jobs")
+  })
+}
+
 test "a bad file, a bad option and a deadlock are reported" with scenarios {
   with_tool(() => {
     expect run_command("run missing") == refusal(2, "missing: no such file or folder")
@@ -54,6 +107,11 @@ test "a bad file, a bad option and a deadlock are reported" with scenarios {
     expect run_command("run empty")
       == refusal(2, "empty: say how many cores there are, as in `cores 4`")
     expect run_command("run pipeline --cycles 0").exit_code == 2
+    expect run_command("experiment pipeline save {each(0, 100)}").exit_code == 2
+    expect run_command("experiment pipeline sav 5 --cycles 9")
+      == refusal(2, "the program has no routine named sav")
+    expect run_command("experiment stuck a 5 --cycles 9")
+      == refusal(3, "deadlock with a sped up by 5%: t is stuck at `pop q`")
     expect run_command("run stuck") == refusal(3, "deadlock: t is stuck at `pop q`")
   })
 }

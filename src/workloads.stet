@@ -40,6 +40,14 @@ pub data Workload {
 
 pub fn Workload.thread_count(self) -> Int { @groups.sum(group => group.count) }
 
+pub fn Workload.thread_names(self) -> List<Text> {
+  @groups.flat_map(group => List.filled_by(group.count, i => if group.count == 1 {
+    group.name
+  } else {
+    "{group.name} {i + 1}"
+  }))
+}
+
 pub fn Workload.find_routine(self, name: Str) -> RoutineId? {
   RoutineId.at(@routines, try @routines.find_where(routine => routine.name == name))
 }
