@@ -6,7 +6,8 @@ import ./delays { Account }
 import ./machine { Machine, Reading, Speedup, Usage }
 import ./workloads { Workload }
 
-// Like the limits on a workload, this keeps every clock within 64 bits.
+// Like the limits on a workload, this keeps every clock within 64 bits, even in a check's longer
+// runs.
 pub const length_limit = 1_000_000_000_000
 
 // What all of a command's experiments share.
@@ -61,6 +62,10 @@ pub fn Bench.observe(self, trial: Int, speedup: Speedup?) -> Details {
   }
 
   difference(start, machine.reading())
+}
+
+pub fn Bench.measure(self, trial: Int, speedup: Speedup?) -> Measurement {
+  @observe(trial, speedup).measurement
 }
 
 pub fn Bench.describe(self, speedup: Speedup) -> Text {

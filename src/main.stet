@@ -2,6 +2,7 @@
 import cli
 import io
 import system
+import ./checks
 import ./experiments { Bench, Deadlock }
 import ./machine { Percent, Speedup }
 import ./parser
@@ -19,6 +20,8 @@ type Command =
   | run(file: cli.File)  // show the throughput and the busiest routines
   // run one experiment, and show its delays
   | experiment(file: cli.File, routine: Text, percent: Percent)
+  // predict one speedup, and compare that with really lowering the costs
+  | check(file: cli.File, routine: Text, percent: Percent)
 
 type Length = Int where 1 <= it <= experiments.length_limit
 type JobCount = Int where it >= 1
@@ -29,6 +32,7 @@ data BadInput { message: Text }
 
 table Exit    | code: u8 {
   success     | 0
+  unconfirmed | 1
   bad_input   | 2
   deadlock    | 3
   output_lost | 4
@@ -61,6 +65,13 @@ fn carry_out(options: Options) -> (Text, Exit) {
       bench = load(file, options)
       speedup = virtual_speedup(bench, routine, percent)
       (report.experiment(bench, speedup, bench.observe(0, speedup)), :success)
+    }
+    :check(file, routine, percent) => {
+      bench = load(file, options)
+      speedup = virtual_speedup(bench, routine, percent)
+      checked = checks.check(bench, speedup.routine, percent)
+      exit: Exit = if checked.verdict() == :confirmed { :success } else { :unconfirmed }
+      (report.check(bench, speedup, checked), exit)
     }
   }
 }

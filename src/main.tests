@@ -100,6 +100,26 @@ test "an experiment with one job too few is labeled inconclusive" with scenarios
   })
 }
 
+test "check compares a prediction with the real thing" with scenarios {
+  with_tool(() => {
+    expect run_command("check pipeline save 20 --cycles 40000") == CommandResult {
+      stdout: """
+        Throughput with save sped up by 20%
+
+        predicted  +25.0% ±1.2  24 runs of 40,000 cycles, delaying the other threads
+        real       +25.0% ±0.2  8 runs of 400,000 cycles, with its costs lowered
+
+        Confirmed: they agree, within their margins of error.
+
+        """,
+    }
+
+    short = run_command("check pipeline save 20 --cycles 4000")
+    expect short.exit_code == 1 and short.stdout.contains("predicted  inconclusive (fewer than 100")
+    expect short.stdout.contains("Inconclusive: too few jobs were completed.")
+  })
+}
+
 test "a bad file, a bad option and a deadlock are reported" with scenarios {
   with_tool(() => {
     expect run_command("run missing") == refusal(2, "missing: no such file or folder")

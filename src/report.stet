@@ -1,5 +1,7 @@
 // Words and lays out what each command prints.
 import unicode
+import ./checks { Check }
+import ./estimates { Estimate }
 import ./experiments { Bench, Details, Measurement }
 import ./machine { Speedup, Usage }
 
@@ -50,16 +52,63 @@ pub fn experiment(bench: Bench, speedup: Speedup, details: Details) -> Text {
     """
 }
 
+pub fn check(bench: Bench, speedup: Speedup, checked: Check) -> Text {
+  real_length = bench.length * checks.length_factor
+  rows: List<List<Text>> = [
+    [
+      "predicted",
+      gain_or_label(bench, checked.predicted),
+      "{checks.predicted_trials} runs of {counted(bench.length, "cycle")}, delaying the other threads",
+    ],
+    [
+      "real",
+      gain_or_label(bench, checked.real),
+      "{checks.real_trials} runs of {counted(real_length, "cycle")}, with its costs lowered",
+    ],
+  ]
+
+  conclusion = match checked.verdict() {
+    :confirmed => "Confirmed: they agree, within their margins of error."
+    :refuted => "Refuted: they differ by more than their margins of error. Try more --cycles."
+    :inconclusive => "Inconclusive: too few jobs were completed. Try more --cycles."
+  }
+
+  """
+    Throughput with {bench.describe(speedup)}
+
+    {unicode.format_table(rows, [:left, :right])}
+    {conclusion}
+
+    """
+}
+
 fn outcome(bench: Bench, measurement: Measurement) -> Text {
   conclusion = match measurement.throughput(bench.min_jobs) {
     some(throughput) => "{rate(throughput)} {rate_unit}"
-    none => "inconclusive ({too_few(bench)})"
+    none => inconclusive(bench)
   }
 
   "{counted(measurement.jobs, "job")} in {counted(measurement.effective(), "cycle")}: {conclusion}"
 }
 
-fn too_few(bench: Bench) -> Text { "fewer than {counted(bench.min_jobs, "job")}" }
+fn inconclusive(bench: Bench) -> Text {
+  "inconclusive (fewer than {counted(bench.min_jobs, "job")})"
+}
+
+fn gain_or_label(bench: Bench, estimate: Estimate?) -> Text {
+  found = estimate else return inconclusive(bench)
+  "{signed_percent(found.gain)} {margin(found)}"
+}
+
+fn signed_percent(gain: F64) -> Text {
+  digits = (100.0 * gain.abs()).to_fixed(1)
+  if digits == "0.0" { "0.0%" } else if gain < 0.0 { "-{digits}%" } else { "+{digits}%" }
+}
+
+// It's rounded up, so that it never reads as exact.
+fn margin(estimate: Estimate) -> Text {
+  "±{((1000.0 * estimate.margin).ceil() / 10.0).to_fixed(1)}"
+}
 
 // Returns the routine's share of the cycles that all routines used.
 fn busy_share(usage: [Usage], routine: Int) -> Text {

@@ -6,3 +6,9 @@ test rate {
   999.96    => "1,000"
   1234567.8 => "1,234,568"
 }
+
+test signed_percent {
+  0.256   => "+25.6%"
+  -0.03   => "-3.0%"
+  -0.0004 => "0.0%"
+}
