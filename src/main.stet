@@ -6,6 +6,7 @@ import ./checks
 import ./experiments { Bench, Deadlock }
 import ./machine { Percent, Speedup }
 import ./parser
+import ./profiler
 import ./report
 
 // Predicts which routine of a threaded program is worth optimizing.
@@ -17,7 +18,8 @@ data Options {
 }
 
 type Command =
-  | run(file: cli.File)  // show the throughput and the busiest routines
+  | profile(file: cli.File)  // chart predicted throughput against speedup for each routine
+  | run(file: cli.File)      // show the throughput and the busiest routines
   // run one experiment, and show its delays
   | experiment(file: cli.File, routine: Text, percent: Percent)
   // predict one speedup, and compare that with really lowering the costs
@@ -57,6 +59,10 @@ fn virtual_speedup(bench: Bench, name: Str, percent: Percent) -> Speedup {
 
 fn carry_out(options: Options) -> (Text, Exit) {
   match options.command {
+    :profile(file) => {
+      bench = load(file, options)
+      (report.causal_profile(bench, profiler.profile(bench)), :success)
+    }
     :run(file) => {
       bench = load(file, options)
       (report.busy_profile(bench, bench.observe(0, none)), :success)

@@ -47,6 +47,52 @@ fn refusal(exit_code: Int, message: Str) -> CommandResult {
   CommandResult { exit_code, stderr: "whatif: {message}\n" }
 }
 
+test "profile ranks the routines and charts each one" with scenarios {
+  with_tool(() => {
+    expect run_command("profile pipeline --cycles 168000") == CommandResult {
+      stdout: """
+        Optimize save, even though crunch is the busiest routine.
+
+        Baseline: 5,000 jobs per million cycles
+        252 experiments of 168,000 cycles each
+
+        routine   busy  gain at 30%  gain at 60%  gain at 90%  experiments
+        save     33.3%       +42.9%      +100.0%      +100.0%          216
+        crunch   66.7%         0.0%         0.0%         0.0%           12
+
+        save
+        speedup  throughput     gain
+             0%       5,000                 ░░░░░░░░░░░░░░░░░░░░
+            10%       5,556   +11.1%  ±0.3  ░░░░░░░░░░░░░░░░░░░░██
+            20%       6,250   +25.0%  ±0.3  ░░░░░░░░░░░░░░░░░░░░█████
+            30%       7,143   +42.9%  ±0.3  ░░░░░░░░░░░░░░░░░░░░████████▌
+            40%       8,333   +66.7%  ±0.4  ░░░░░░░░░░░░░░░░░░░░█████████████▌
+            50%      10,000  +100.0%  ±0.4  ░░░░░░░░░░░░░░░░░░░░████████████████████
+            60%      10,000  +100.0%  ±0.4  ░░░░░░░░░░░░░░░░░░░░████████████████████
+            70%      10,000  +100.0%  ±0.4  ░░░░░░░░░░░░░░░░░░░░████████████████████
+            80%      10,000  +100.0%  ±0.4  ░░░░░░░░░░░░░░░░░░░░████████████████████
+            90%      10,000  +100.0%  ±0.4  ░░░░░░░░░░░░░░░░░░░░████████████████████
+
+        crunch
+        speedup  throughput  gain
+             0%       5,000              ░░░░░░░░░░░░░░░░░░░░
+            30%       5,000  0.0%  ±0.3  ░░░░░░░░░░░░░░░░░░░░
+            60%       5,000  0.0%  ±0.3  ░░░░░░░░░░░░░░░░░░░░
+            90%       5,000  0.0%  ±0.3  ░░░░░░░░░░░░░░░░░░░░
+
+        """,
+    }
+  })
+}
+
+test "profile gives no advice and no numbers if jobs are too few" with scenarios {
+  with_tool(() => {
+    output = run_command("profile pipeline --cycles 19800").stdout
+    expect output.starts_with("Inconclusive: 36 experiments completed fewer than 100 jobs.")
+    expect output.count("%  inconclusive\n") == 8 and not output.contains("±")
+  })
+}
+
 test "run shows the throughput and the busiest routines" with scenarios {
   with_tool(() => {
     expect run_command("run pipeline --cycles 40000") == CommandResult {

@@ -1,9 +1,12 @@
 // Words and lays out what each command prints.
+part chart
+
 import unicode
 import ./checks { Check }
 import ./estimates { Estimate }
 import ./experiments { Bench, Details, Measurement }
 import ./machine { Speedup, Usage }
+import ./profiler { Curve, Profile }
 
 // An ordinary profile, with the busiest routine first.
 pub fn busy_profile(bench: Bench, details: Details) -> Text {
@@ -91,9 +94,9 @@ fn outcome(bench: Bench, measurement: Measurement) -> Text {
   "{counted(measurement.jobs, "job")} in {counted(measurement.effective(), "cycle")}: {conclusion}"
 }
 
-fn inconclusive(bench: Bench) -> Text {
-  "inconclusive (fewer than {counted(bench.min_jobs, "job")})"
-}
+fn inconclusive(bench: Bench) -> Text { "inconclusive ({too_few(bench)})" }
+
+fn too_few(bench: Bench) -> Text { "fewer than {counted(bench.min_jobs, "job")}" }
 
 fn gain_or_label(bench: Bench, estimate: Estimate?) -> Text {
   found = estimate else return inconclusive(bench)

@@ -12,3 +12,13 @@ test signed_percent {
   -0.03   => "-3.0%"
   -0.0004 => "0.0%"
 }
+
+// With a top gain of 9, the baseline takes four cells.
+test bar {
+  0.0, 9.0    => "░░░░"
+  0.5, 9.0    => "░░░░██"
+  0.625, 9.0  => "░░░░██▌"
+  -0.25, 9.0  => "░░░·"
+  -0.999, 9.0 => "····"
+  9.0, 9.0    => "░░░░████████████████████████████████████"
+}
