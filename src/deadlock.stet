@@ -7,7 +7,7 @@ pub fn Machine.deadlock(self) -> Text? {
   var places = Set<Text>()
   for thread in @stuck_threads() {
     group = @workload.groups[@threads[thread].group]
-    step = group.steps[@threads[thread].next_step - 1]
+    step = group.steps[@threads[thread].next_step - @threads[thread].first_step - 1]
     places.add("{group.name} is stuck at `{@workload.describe(step)}`")
   }
 

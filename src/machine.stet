@@ -11,7 +11,7 @@ part deadlock
 import random
 import ./agenda { Agenda, Time }
 import ./delays { Account, Ledger }
-import ./workloads { BarrierId, LockId, QueueId, RoutineId, Workload }
+import ./workloads { BarrierId, LockId, QueueId, RoutineId, Step, Workload }
 
 // It stops short of 100, since a thread could then go round forever in no time.
 pub type Percent = Int where 1 <= it <= 99
@@ -27,7 +27,8 @@ type Waiters = Deque<Int>
 
 type Thread {
   group: Int,
-  next_step: Int = 0,
+  first_step: Int,
+  next_step: Int,
   busy_until: Int = 0,
   saved_hundredths: Int = 0,  // what's left over from rounding its savings down to whole cycles
   // With a generator for each thread, its calls cost the same however the threads interleave.
@@ -56,6 +57,7 @@ pub type Machine {
   workload: Workload,
   speedup: Speedup?,
   ledger: Ledger,
+  code: List<Step?>,  // every group's steps, with a none after each group's last
   threads: List<Thread>,
   agenda: Agenda,  // the threads that have a core, by effective time
   idle_cores: Int,
@@ -66,11 +68,15 @@ pub type Machine {
 }
 
 pub fn Machine.new(workload: Workload, seed: i128, speedup: Speedup? = none) -> Machine {
-  var threads = List<Thread>()
+  var threads = List<Thread>(), code = List<Step?>()
   for index, group in workload.groups {
     for _ in 0..group.count {
-      threads.push(Thread { group: index, rng: random.stream(seed, threads.size) })
+      rng = random.stream(seed, threads.size)
+      threads.push(Thread { group: index, first_step: code.size, next_step: code.size, rng })
     }
+
+    for step in group.steps { code.push(step) }
+    code.push(none)
   }
 
   var machine = Machine {
@@ -79,6 +85,7 @@ pub fn Machine.new(workload: Workload, seed: i128, speedup: Speedup? = none) -> 
     speedup,
     ledger: Ledger.new(threads.size),
     agenda: Agenda.new(threads.size),
+    code,
     threads,
     idle_cores: workload.cores,
     locks: workload.locks.map(_ => LockState {}),
@@ -130,20 +137,22 @@ pub fn Machine.run_until(edit self, deadline: Time) {
 
 // Takes the thread's steps until it starts a routine or gives up its core.
 inline fn Machine.take_steps(edit self, thread: Int) {
-  group = @threads[thread].group
+  var at = @threads[thread].next_step
   loop {
-    at = @threads[thread].next_step
-    if at == @workload.groups[group].steps.size {
-      @threads[thread].next_step = 0
+    step = @code[at] else {
+      at = @threads[thread].first_step
       if @runnable.is_empty() { continue }
       @runnable.push_back(thread)
       break
     }
 
     // A step that blocks is completed by the thread that ends the wait, so it's never retried.
-    @threads[thread].next_step = at + 1
-    match @workload.groups[group].steps[at] {
-      :run(routine) => return @call(thread, routine)
+    at += 1
+    match step {
+      :run(routine) => {
+        @threads[thread].next_step = at
+        return @call(thread, routine)
+      }
       :acquire(lock) => if not @acquire(thread, lock) { break }
       :release(lock) => @release(lock)
       :push(queue) => if not @push(thread, queue) { break }
@@ -153,6 +162,7 @@ inline fn Machine.take_steps(edit self, thread: Int) {
     }
   }
 
+  @threads[thread].next_step = at
   @leave_core(thread)
 }
 
