@@ -32,11 +32,44 @@ const relay = """
     run cheer
   """
 
+// Each thread needs 10 cycles for a job.
+const balanced = """
+  cores 2
+  routine make 10
+  routine use 10
+  queue items 1
+  thread producer
+    run make
+    push items
+  thread consumer
+    pop items
+    run use
+    done
+  """
+
+// The producer only seems to set the pace until the queue is full.
+const backlog = """
+  cores 2
+  routine make 10
+  routine use 20
+  queue items 500
+  thread producer
+    run make
+    push items
+    done
+  thread consumer
+    pop items
+    run use
+  """
+
 fn with_tool(scene: fn()) {
   files: List<(Str, [u8])> = [
     ("pipeline", pipeline),
     ("relay", relay),
+    ("balanced", balanced),
+    ("backlog", backlog),
     ("typo", "cores 1\nrutine a 1"),
+    ("alone", "cores 1\nroutine a 10\nthread t\nrun a\ndone"),
     ("empty", ""),
     ("stuck", "cores 1\nroutine a 1\nqueue q 1\nthread t\nrun a\npop q\ndone"),
   ]
@@ -90,6 +123,17 @@ test "profile gives no advice and no numbers if jobs are too few" with scenarios
     output = run_command("profile pipeline --cycles 19800").stdout
     expect output.starts_with("Inconclusive: 36 experiments completed fewer than 100 jobs.")
     expect output.count("%  inconclusive\n") == 8 and not output.contains("±")
+  })
+}
+
+test "profile says if the busiest routine is the best, or if none helps" with scenarios {
+  with_tool(() => {
+    expect run_command("profile relay --cycles 30000").stdout
+      .starts_with("Optimize carry, even though cheer is the busiest routine.")
+    expect run_command("profile alone --cycles 2000").stdout
+      .starts_with("Optimize a, which is also the busiest routine.")
+    expect run_command("profile balanced --cycles 5000").stdout
+      .starts_with("No routine, sped up alone, clearly averages a gain of +1.0% or more.")
   })
 }
 
@@ -159,6 +203,9 @@ test "check compares a prediction with the real thing" with scenarios {
 
         """,
     }
+
+    wrong = run_command("check backlog make 50 --cycles 2000")
+    expect wrong.exit_code == 1 and wrong.stdout.contains("Refuted: they differ")
 
     short = run_command("check pipeline save 20 --cycles 4000")
     expect short.exit_code == 1 and short.stdout.contains("predicted  inconclusive (fewer than 100")

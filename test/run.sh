@@ -23,6 +23,35 @@ examples=$(dirname "$0")/../examples
 expect_exit 0 "$PROGRAM" run "$examples/thumbnails.txt"
 expect_text out 'jobs per million cycles'
 
+expect_exit 0 "$PROGRAM" profile "$examples/weather.txt"
+expect_text out 'Optimize simulate_ocean, even though simulate_air is the busiest routine.'
+
+expect_exit 0 "$PROGRAM" profile "$examples/thumbnails.txt"
+expect_text out 'Optimize update_index, even though resize is the busiest routine.'
+
+# Experiments run on several real threads, and that mustn't show in the report.
+mv out first
+expect_exit 0 "$PROGRAM" profile "$examples/thumbnails.txt"
+diff first out
+
+expect_exit 0 "$PROGRAM" check "$examples/thumbnails.txt" update_index 30
+expect_text out Confirmed
+
+# The most threads, the highest cost and the largest speedup, for a tenth of the longest length.
+printf 'cores 4096\nroutine a 1000000000\nthread t 4096\nrun a\ndone\n' > largest
+expect_exit 0 "$PROGRAM" experiment largest a 99 --cycles 100000000000
+expect_text out '40,960,000 jobs in 100,000,000,000 cycles'
+
+# Enough jobs would take hours to simulate, so the search for a length has to give up.
+printf 'cores 2\nroutine spin 1\nroutine job 1000000000\n' > rare
+printf 'thread a\nrun spin\nthread b\nrun job\ndone\n' >> rare
+expect_exit 0 "$PROGRAM" profile rare
+expect_text out 'Inconclusive: 48 experiments completed fewer than 100 jobs.'
+
+if [ -w /dev/full ]; then
+  expect_exit 4 sh -c '"$0" run "$1" > /dev/full' "$PROGRAM" "$examples/weather.txt"
+fi
+
 expect_exit 2 "$PROGRAM" run missing
 expect_text err 'no such file or folder'
 
