@@ -15,3 +15,25 @@
    would with the routine's cycle costs really lowered.
 5. Every routine gets a chart, and the promising ones get more experiments than the rest.
 6. The same file and options always give the same report.
+
+## Other rules that a user would notice
+- A thread keeps its core, even while it's paused, until it blocks or reaches the end of its steps.
+  There it gives way to any thread that's waiting for a core.
+- Cores, locks and queues serve waiters in order of arrival. Threads that act in the same cycle go in
+  the file's order. Switching threads costs nothing.
+- A speedup is from 1% to 99%. Fractions of a saved cycle carry over to the thread's next call.
+- Each experiment starts a fresh machine, and first warms up, unmeasured, for a quarter to a half of
+  its length. Its speedup applies during the warm-up too.
+- Without `--cycles`, the length is the first of 1, 2, 5, 10, 20… that sees 4,000 jobs, 40 jobs for
+  each thread, twice `--min-jobs`, and 100 calls of each routine that's used. The search gives up at
+  a million calls, and the experiments may then be inconclusive.
+- A profile runs 24 baselines, and tries each routine 4 times at 30%, 60% and 90%. Routines are
+  ranked by their average gain at those three. One that might gain 1%, and a tenth of what the best
+  does, gets 8 tries at each of 10% to 90%. One that might gain half of the best gets 24.
+- A point on a chart is inconclusive if any of its experiments is, or any baseline. A profile with
+  any inconclusive experiment recommends nothing, and still exits with 0.
+- A profile recommends the highest ranked routine whose average gain, less its margin, is 1% or more.
+- A check confirms a prediction if the two margins of error overlap.
+- A deadlock in any run, even of only some threads or only under a speedup, ends the command with no
+  report. A thread that waits on a queue that no other can serve counts as deadlocked.
+- Names have only ASCII letters, digits, `_`, `.` and `:`. Indentation doesn't matter.
