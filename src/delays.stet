@@ -35,7 +35,7 @@ pub fn Ledger.new(thread_count: Size) -> Ledger {
 
 pub fn Ledger.insert(edit self, thread: Int, cycles: Int) {
   require cycles >= 0, @is_settled(thread)
-  claim @total == old @total + cycles
+  claim @total == old @total + cycles and others_are_unchanged(old self, self, thread)
 
   // The delay is charged in full to every other thread that isn't blocked, and to nobody else.
   claim every other in 0..@accounts.size {
