@@ -62,6 +62,23 @@ const backlog = """
     run use
   """
 
+// The workers could do 1,000 jobs per million cycles, but the logger can only keep up with 800.
+fn logger(capacity: Int) -> Text {
+  """
+    cores 8
+    routine handle 4000
+    routine write_log 1250
+    queue lines {capacity}
+    thread worker 4
+      run handle
+      push lines
+      done
+    thread logger
+      pop lines
+      run write_log
+    """
+}
+
 fn with_tool(scene: fn()) {
   files: List<(Str, [u8])> = [
     ("pipeline", pipeline),
@@ -74,6 +91,19 @@ fn with_tool(scene: fn()) {
     ("stuck", "cores 1\nroutine a 1\nqueue q 1\nthread t\nrun a\npop q\ndone"),
   ]
   scenarios.run(main, autostart: false, files: files, scene)
+}
+
+// Runs a command line that calls the program's file `program`.
+fn output_for(program: Str, command: Str) -> Text {
+  var output = ""
+  files: List<(Str, [u8])> = [("program", program)]
+  scenarios.run(main, autostart: false, files: files, () => {
+    ran = run_command(command)
+    expect ran.exit_code == 0 and ran.stderr == ""
+    output = ran.stdout
+  })
+
+  output
 }
 
 fn refusal(exit_code: Int, message: Str) -> CommandResult {
@@ -211,6 +241,34 @@ test "check compares a prediction with the real thing" with scenarios {
     expect short.exit_code == 1 and short.stdout.contains("predicted  inconclusive (fewer than 100")
     expect short.stdout.contains("Inconclusive: too few jobs were completed.")
   })
+}
+
+test "without --cycles, the rate is the one that lasts once the queue is full" with scenarios {
+  program = logger(each(1024, 2048, 4096, 8192))
+  expect output_for(program, each("run program", "experiment program handle 30"))
+    .contains("4,000 jobs in 5,000,000 cycles: 800.0 jobs per million cycles")
+}
+
+test "with --cycles, the rate is the one in those cycles, even if a queue is filling"
+    with scenarios {
+  expect output_for(logger(8192), "run program --cycles 5000000") == """
+    5,000 jobs in 5,000,000 cycles: 1,000 jobs per million cycles
+
+    routine    calls      cycles   busy
+    handle     5,000  20,000,000  80.0%
+    write_log  4,000   5,000,000  20.0%
+
+    """
+}
+
+test "a program with no queue has nothing to wait for" with scenarios {
+  expect output_for("cores 1\nroutine a 10\nthread t\nrun a\ndone\n", "run program") == """
+    5,000 jobs in 50,000 cycles: 100,000 jobs per million cycles
+
+    routine  calls  cycles    busy
+    a        5,000  50,000  100.0%
+
+    """
 }
 
 test "a bad file, a bad option and a deadlock are reported" with scenarios {

@@ -1,0 +1,46 @@
+#!/bin/sh
+# Tests the built program, $PROGRAM, on queues that take a long time to fill.
+set -eu
+. "$(dirname "$0")/helpers"
+
+# Writes a program with a queue of the given capacity. Its workers could do 1,000 jobs per million
+# cycles, but its logger can only keep up with 800.
+write_logger() {
+  printf 'cores 8\nroutine handle 4000\nroutine write_log 1250\nqueue lines %s\n' "$1" > logger
+  printf 'thread worker 4\nrun handle\npush lines\ndone\n' >> logger
+  printf 'thread logger\npop lines\nrun write_log\n' >> logger
+}
+
+for capacity in 1024 2048 4096 8192; do
+  write_logger $capacity
+  expect_exit 0 "$PROGRAM" profile logger
+  expect_text out 'Optimize write_log, even though handle is the busiest routine.'
+  expect_text out 'Baseline: 800.0 jobs per million cycles'
+  expect_text out 'write_log  23.8%       +25.0%       +25.0%       +25.0%'
+  expect_text out 'handle     76.2%         0.0%         0.0%         0.0%'
+done
+
+expect_exit 0 "$PROGRAM" check logger handle 10
+expect_text out 'predicted  0.0%'
+
+expect_exit 0 "$PROGRAM" check logger write_log 10
+expect_text out 'predicted  +11.1%'
+
+expect_exit 0 "$PROGRAM" run logger --cycles 1000000000
+diff - out <<END
+800,000 jobs in 1,000,000,000 cycles: 800.0 jobs per million cycles
+
+routine      calls         cycles   busy
+handle     800,000  3,200,000,000  76.2%
+write_log  800,000  1,000,000,000  23.8%
+END
+
+# Until the queue is full, the producers take more than their share of the cores.
+printf 'cores 2\nroutine produce 90..110\nroutine consume 290..310\nqueue q 10000\n' > shared
+printf 'thread producer 2\nrun produce\npush q\n' >> shared
+printf 'thread consumer 2\npop q\nrun consume\ndone\n' >> shared
+expect_exit 0 "$PROGRAM" profile shared
+expect_text out 'Baseline: 5,000 jobs per million cycles'
+
+expect_exit 0 "$PROGRAM" check shared consume 90
+expect_text out 'predicted  +207.7%'
