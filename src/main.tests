@@ -1,4 +1,5 @@
 // These tests run the real main, with its files simulated.
+import random
 import server/scenarios { CommandResult, run_command, start_command }
 
 // The workers could do a job every 100 cycles, but the saver takes 200.
@@ -247,6 +248,62 @@ test "without --cycles, the rate is the one that lasts once the queue is full" w
   program = logger(each(1024, 2048, 4096, 8192))
   expect output_for(program, each("run program", "experiment program handle 30"))
     .contains("4,000 jobs in 5,000,000 cycles: 800.0 jobs per million cycles")
+}
+
+data Stage { threads: Int, cost: Int }
+
+// Each stage takes its items from the one before, through a queue that can be slow to fill.
+fn pipeline_of(stages: [Stage], cores: Int, edit rng: random.Rng) -> Text {
+  counting = rng.below(stages.size)
+  var text = "cores {cores}\n"
+  for i, stage in stages {
+    text += "routine r{i} {stage.cost}\nqueue q{i} {[0, 40, 700, 3000][rng.below(4)]}\n"
+    text += "thread t{i} {stage.threads}\n"
+    if i > 0 { text += "pop q{i - 1}\n" }
+    text += "run r{i}\n"
+    if i < stages.size - 1 { text += "push q{i}\n" }
+    if i == counting { text += "done\n" }
+  }
+
+  text
+}
+
+// In the long run every stage handles each job once, whatever the queues hold and whichever stage
+// counts the jobs. So one core has to do all of a job's work, and with cores to spare the slowest
+// stage sets the pace.
+fn sustained_rate(stages: [Stage], has_one_core: Bool) -> F64 {
+  if has_one_core { return 1e6 / F64(stages.sum(stage => stage.cost)) }
+  stages.map(stage => 1e6 * F64(stage.threads) / F64(stage.cost)).min() else panic("it has stages")
+}
+
+fn reported_rate(output: Str) -> F64? {
+  (before, _) = output.cut_text(" jobs per million cycles")
+  (try before.words().last()).replace(",", "").to_float()
+}
+
+test "without --cycles, any pipeline's rate is the one that it can sustain" (
+  seed: u32,
+  has_one_core: Bool,
+  is_sped_up: Bool,
+) with scenarios {
+  var rng = random.new(seed)
+  var stages = List<Stage>()
+  for _ in 0..rng.between(2, 4) {
+    stages.push(Stage { threads: rng.between(1, 3), cost: 20 * rng.between(1, 6) })
+  }
+
+  program = pipeline_of(stages, if has_one_core { 1 } else { 12 }, edit rng)
+  var command: Text = "run program"
+  if is_sped_up {
+    faster = rng.below(stages.size)
+    percent = 25 * rng.between(1, 3)
+    command = "experiment program r{faster} {percent}"
+    stages[faster].cost -= stages[faster].cost * percent / 100
+  }
+
+  // Jobs that are cut off at the ends of an experiment account for the tolerance.
+  expect reported_rate(output_for(program, command)) is some(rate)
+    and (rate / sustained_rate(stages, has_one_core) - 1.0).abs() <= 0.005
 }
 
 test "with --cycles, the rate is the one in those cycles, even if a queue is filling"
