@@ -1,11 +1,7 @@
 # Notes
 
 ## Open questions about the spec
-- It doesn't say how a program is given. Here it's a text file of routines, threads, locks, queues
-  and barriers, which README.md describes.
-- It doesn't say how few jobs are too few. Here it's under 100, and `--min-jobs` changes that.
-- It doesn't say whether waiting for a core counts as blocked. Here it does, since predictions are
-  wrong otherwise when there are more threads than cores.
+None.
 
 ## Rules that must always hold
 1. Inserted delays are subtracted exactly from the measured time.
@@ -15,18 +11,24 @@
    would with the routine's cycle costs really lowered.
 5. Every routine gets a chart, and the promising ones get more experiments than the rest.
 6. The same file and options always give the same report.
+7. Without `--cycles`, no advice rests on a rate that lasts only until a queue fills or drains, within
+   the limit that README.md gives.
 
 ## Other rules that a user would notice
+- Waiting for a core counts as being blocked.
 - A thread keeps its core, even while it's paused, until it blocks or reaches the end of its steps.
   There it gives way to any thread that's waiting for a core.
 - Cores, locks and queues serve waiters in order of arrival. Threads that act in the same cycle go in
   the file's order. Switching threads costs nothing.
 - A speedup is from 1% to 99%. Fractions of a saved cycle carry over to the thread's next call.
 - Each experiment starts a fresh machine, and first warms up, unmeasured, for a quarter to a half of
-  its length. Its speedup applies during the warm-up too.
+  its length in its first round. Its speedup applies during every warm-up too.
 - Without `--cycles`, the length is the first of 1, 2, 5, 10, 20… that sees 4,000 jobs, 40 jobs for
-  each thread, twice `--min-jobs`, and 100 calls of each routine that's used. The search gives up at
-  a million calls, and the experiments may then be inconclusive.
+  each thread, twice `--min-jobs`, and 100 calls of each routine that's used, both in the first
+  round and once the queues have settled. The search gives up at a million calls, or at a queue that
+  doesn't settle, and the experiments may then be inconclusive.
+- A report names every queue that hadn't settled in any of its experiments, and then doesn't mention
+  too few jobs. The cycles that it shows are only those that were measured.
 - A profile runs 24 baselines, and tries each routine 4 times at 30%, 60% and 90%. Routines are
   ranked by their average gain at those three. One that might gain 1%, and a tenth of what the best
   does, gets 8 tries at each of 10% to 90%. One that might gain half of the best gets 24.
@@ -35,5 +37,6 @@
 - A profile recommends the highest ranked routine whose average gain, less its margin, is 1% or more.
 - A check confirms a prediction if the two margins of error overlap.
 - A deadlock in any run, even of only some threads or only under a speedup, ends the command with no
-  report. A thread that waits on a queue that no other can serve counts as deadlocked.
+  report. A thread that waits on a queue that no other can serve counts as deadlocked, even if
+  that only happens while an experiment waits for the queue to fill.
 - Names have only ASCII letters, digits, `_`, `.` and `:`. Indentation doesn't matter.

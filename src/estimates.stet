@@ -14,8 +14,12 @@ pub fn Estimate.high(self) -> F64 { @gain + @margin }
 // and bias the answer.
 pub fn estimate(trials: [Trial], min_jobs: Int) -> Estimate? {
   require trials.size >= 2
-  claim (result is none)
-    == trials.any(trial => trial.baseline.jobs < min_jobs or trial.sped_up.jobs < min_jobs)
+  claim (result is none) == trials.any(
+    trial => trial.baseline.jobs < min_jobs
+      or trial.sped_up.jobs < min_jobs
+      or trial.baseline.unsettled.size > 0
+      or trial.sped_up.unsettled.size > 0
+  )
 
   var rates = List<(F64, F64)>()
   for trial in trials {

@@ -1,14 +1,20 @@
 // An experiment starts a fresh machine, lets it warm up, and counts the jobs that it then
-// completes.
+// completes. If a queue was still filling or draining, it can warm up further and count again.
 import random
 import ./agenda { Time }
 import ./delays { Account }
 import ./machine { Machine, Reading, Speedup, Usage }
-import ./workloads { Workload }
+import ./settling { Traffic }
+import ./workloads { QueueId, Workload }
 
 // Like the limits on a workload, this keeps every clock within 64 bits, even in a check's longer
 // runs.
 pub const length_limit = 1_000_000_000_000
+
+// Unless the user sets the length, an experiment waits for queues that settle within this many
+// calls and cycles. Its last round can end four times as late, and that has to fit in a Time.
+pub const settling_calls = 5_000_000
+const settling_cycles = 100_000_000_000_000
 
 // What all of a command's experiments share.
 pub data Bench {
@@ -16,13 +22,16 @@ pub data Bench {
   length: Int,  // how many effective cycles to measure
   seed: Int = 1,
   min_jobs: Int = 100,  // an experiment that completes fewer is inconclusive
+  // For how many calls to wait for the queues to settle. With none, they aren't looked at.
+  patience: Int? = none,
 } where length >= 1, min_jobs >= 1
 
 // What happened after the warm-up.
 pub data Measurement {
   jobs: Int,
-  elapsed: Int,   // cycles on the clock
-  inserted: Int,  // how many of those were delays
+  elapsed: Int,                   // cycles on the clock
+  inserted: Int,                  // how many of those were delays
+  unsettled: List<QueueId> = [],  // the queues that the experiment gave up waiting for
 }
 
 pub data Details { measurement: Measurement, usage: List<Usage>, accounts: List<Account> }
@@ -31,14 +40,20 @@ pub data Deadlock { message: Text }
 
 pub fn Measurement.effective(self) -> Int { @elapsed - @inserted }
 
+// Lists each queue that any of the experiments gave up waiting for, in the file's order.
+pub fn unsettled_in(measurements: [Measurement]) -> List<QueueId> {
+  Set.of(measurements.flat_map(each => each.unsettled)).keys().sorted_by(queue => Int(queue))
+}
+
 // Returns jobs per million effective cycles, or none if the experiment is inconclusive.
 pub fn Measurement.throughput(self, min_jobs: Int) -> F64? {
-  claim (result is none) == (@jobs < min_jobs)
+  claim (result is none) == (@jobs < min_jobs or @unsettled.size > 0)
   claim if result is some(rate) {
     identical(rate, 1e6 * F64(@jobs) / F64(@elapsed - @inserted))
   }
 
-  if @jobs < min_jobs { none } else { 1e6 * F64(@jobs) / F64(@effective()) }
+  if @jobs < min_jobs or not @unsettled.is_empty() { return none }
+  1e6 * F64(@jobs) / F64(@effective())
 }
 
 // Experiments with the same trial number draw the same random numbers, so they differ only by their
@@ -52,16 +67,51 @@ pub fn Bench.observe(self, trial: Int, speedup: Speedup?) -> Details {
 
   seed = (i128(@seed) << 32) + trial
   var machine = Machine.new(@workload, seed, speedup)
-  warm_up = warm_up_length(@length, seed)
-  machine.run_until(Time(warm_up))
-  start = machine.reading()
-  machine.run_until(Time(warm_up + @length))
-  if machine.deadlock() is some(places) {
-    cause = if speedup is some(tried) { " with {@describe(tried)}" } else { "" }
-    fail Deadlock { message: "deadlock{cause}: {places}" }
-  }
+  var warm_up = warm_up_length(@length, seed)
+  loop {
+    is_last_round = @is_out_of_patience(machine.reading())
+    warming = run_halves(edit machine, warm_up)
+    start = machine.reading()
+    measuring = run_halves(edit machine, @length)
+    if machine.deadlock() is some(places) {
+      cause = if speedup is some(tried) { " with {@describe(tried)}" } else { "" }
+      fail Deadlock { message: "deadlock{cause}: {places}" }
+    }
 
-  difference(start, machine.reading())
+    unsettled = @unsettled_queues(warming + measuring)
+    if unsettled.is_empty() or is_last_round {
+      return difference(start, machine.reading(), unsettled)
+    }
+
+    // Over ever longer rounds, a steady drift stands out from chance.
+    warm_up = machine.effective_time()
+  }
+}
+
+fn Bench.is_out_of_patience(self, so_far: Reading) -> Bool {
+  patience = @patience else return true
+  so_far.usage.sum(usage => usage.calls) >= patience
+    or so_far.clock - so_far.inserted >= settling_cycles
+}
+
+// Returns every queue's traffic in each half of the cycles.
+fn run_halves(edit machine: Machine, cycles: Int) -> List<List<Traffic>> {
+  claim machine.effective_time() == (old machine).effective_time() + cycles
+
+  start = machine.effective_time()
+  machine.run_until(Time(start + cycles / 2))
+  first = machine.take_traffic()
+  machine.run_until(Time(start + cycles))
+  [first, machine.take_traffic()]
+}
+
+// The stretches have to include the warm-up's, or a queue that got full partway through the
+// measurement would pass, and so would another queue that this had only just set moving.
+fn Bench.unsettled_queues(self, stretches: [List<Traffic>]) -> List<QueueId> {
+  if @patience is none { return [] }
+  List
+    .filled_by(@workload.queues.size, i => QueueId.at(@workload.queues, i))
+    .filter(queue => not settling.has_settled(stretches.map(traffic => traffic[Int(queue)])))
 }
 
 pub fn Bench.measure(self, trial: Int, speedup: Speedup?) -> Measurement {
@@ -72,12 +122,13 @@ pub fn Bench.describe(self, speedup: Speedup) -> Text {
   "{@workload.routines[speedup.routine].name} sped up by {speedup.percent}%"
 }
 
-fn difference(start: Reading, end: Reading) -> Details {
+fn difference(start: Reading, end: Reading, take unsettled: List<QueueId>) -> Details {
   Details {
     measurement: Measurement {
       jobs: end.jobs - start.jobs,
       elapsed: end.clock - start.clock,
       inserted: end.inserted - start.inserted,
+      unsettled,
     },
     usage: List.filled_by(end.usage.size, i => Usage {
       calls: end.usage[i].calls - start.usage[i].calls,
@@ -105,23 +156,33 @@ const ample_calls_per_routine = 100
 const affordable_calls = 1_000_000
 
 // Tries 1, 2, 5, 10, 20 cycles and so on, until an experiment sees plenty of jobs and plenty of
-// calls of even the rarest routine, or until a longer one would take too long to simulate.
+// calls of even the rarest routine, or until a longer one would take too long to simulate or to
+// settle.
 pub fn choose_length(workload: Workload, seed: Int, min_jobs: Int) -> Int {
-  wanted_jobs = max(ample_jobs, ample_jobs_per_thread * workload.thread_count())
-  called = workload.called_routines()
-  var bench = Bench { workload, length: 1, seed }
+  var bench = Bench { workload, length: 1, seed, min_jobs }
   for exponent in 0..length_limit.ilog10() {
     for digit in [1, 2, 5] {
       bench.length = digit * 10.pow(exponent)
-      pilot = bench.observe(0, none)
-      is_ample = pilot.measurement.jobs >= wanted_jobs
-        and pilot.measurement.jobs / 2 >= min_jobs
-        and called.all(routine => pilot.usage[Int(routine)].calls >= ample_calls_per_routine)
-      if is_ample or pilot.usage.sum(usage => usage.calls) >= affordable_calls {
+
+      // Jobs may come far more slowly once the queues have settled. Waiting for that is costly, so
+      // it's only done for a length that looks long enough without it.
+      if bench.is_long_enough() and Bench { ..bench, patience: settling_calls }.is_long_enough() {
         return bench.length
       }
     }
   }
 
   length_limit
+}
+
+fn Bench.is_long_enough(self) -> Bool {
+  pilot = @observe(0, none)
+  wanted_jobs = max(ample_jobs, ample_jobs_per_thread * @workload.thread_count())
+  called = @workload.called_routines()
+  is_ample = pilot.measurement.jobs >= wanted_jobs
+    and pilot.measurement.jobs / 2 >= @min_jobs
+    and called.all(routine => pilot.usage[Int(routine)].calls >= ample_calls_per_routine)
+  is_ample
+    or pilot.usage.sum(usage => usage.calls) >= affordable_calls
+    or not pilot.measurement.unsettled.is_empty()
 }

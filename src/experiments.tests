@@ -18,7 +18,8 @@ test "an experiment measures what a real speedup does, and each thread accounts 
   seed: u32,
   percent: machine.Percent,
 ) {
-  bench = Bench { workload: samples.generate(seed, false), length: 2000, seed }
+  patience: Int? = each(none, 2000)
+  bench = Bench { workload: samples.generate(seed, false), length: 2000, seed, patience }
   routine = workloads.RoutineId.at(bench.workload.routines, Int(seed) % 3)
   paused = bench.observe(0, Speedup { routine, percent, method: :virtual })
   lowered = bench.observe(0, Speedup { routine, percent, method: :real })
@@ -27,6 +28,16 @@ test "an experiment measures what a real speedup does, and each thread accounts 
     == Measurement { ..lowered.measurement, elapsed: 2000 + inserted, inserted }
   expect paused.accounts.all(account => account.counter() == inserted)
   expect paused.accounts.sum(account => account.own) == inserted
+}
+
+test "delays are still subtracted exactly after waiting for a queue" (percent: machine.Percent) {
+  bench = Bench { workload: samples.parse(backlog(1000)), length: 4000, patience: 9000 }
+  routine = workloads.RoutineId.at(bench.workload.routines, each(0, 1))
+  paused = bench.observe(0, Speedup { routine, percent, method: :virtual })
+  lowered = bench.measure(0, Speedup { routine, percent, method: :real })
+  inserted = paused.measurement.inserted
+  expect paused.measurement == Measurement { ..lowered, elapsed: 4000 + inserted, inserted }
+  expect paused.accounts.all(account => account.counter() == inserted)
 }
 
 test "a trial can be repeated, and other trials and seeds differ" {
@@ -42,6 +53,92 @@ test "a deadlocked program has no measurement" {
   expect Bench { workload, length: 100, seed: 1 }.observe(0, none) fails Deadlock { .. }
 }
 
+// The producer does a job in 10 cycles until the queue is full, and then in 20. That takes three
+// calls for each item that the queue holds.
+fn backlog(capacity: Int) -> Text {
+  """
+    cores 2; routine make 10; routine use 20; queue q {capacity}
+    thread producer; run make; push q; done
+    thread consumer; pop q; run use
+    """
+}
+
+fn measure_patiently(lines: Str, trial: Int, patience: Int = 9000) -> Measurement {
+  Bench { workload: samples.parse(lines), length: 4000, patience }.measure(trial, none)
+}
+
+type Capacity = Int where 0 <= it <= 3000
+
+test "a queue that fills within the limit is waited for, whenever in a round it gets full" (
+  capacity: Capacity,
+  trial: u8,
+) {
+  expect measure_patiently(backlog(capacity), trial)
+    == Measurement { jobs: 200, elapsed: 4000, inserted: 0 }
+}
+
+test "past the limit, an experiment names each queue that's still filling, and has no throughput" {
+  found = measure_patiently(
+    """
+      cores 3; routine make 10; routine use 20; routine store 40
+      queue idle 5; queue first 1000000; queue second {Int.max_value()}
+      thread producer; run make; push first; done
+      thread consumer; pop first; run use; push second
+      thread saver; pop second; run store
+      """,
+    0,
+    patience: each(0, 9000),
+  )
+  expect found.unsettled.map(queue => Int(queue)) == [1, 2]
+  expect found.jobs == 400 and found.throughput(100) is none
+}
+
+test "a queue that only starts to fill once another is full is waited for too" (trial: u8) {
+  lines = """
+    cores 3; routine make 10; routine use 12; routine store 20; queue first 900; queue second 300
+    thread producer; run make; push first; done
+    thread consumer; pop first; run use; push second
+    thread saver; pop second; run store
+    """
+  expect measure_patiently(lines, trial, patience: 50_000).throughput(100) == 50_000.0
+}
+
+test "a queue that fills and then drains is waited for" (trial: u8) {
+  // Once `logs` is full, the producer slows to the logger's pace. The consumer keeps up its own for
+  // as long as its backlog lasts.
+  lines = """
+    cores 3; routine make 10; routine use 16; routine log 20; queue items 9999; queue logs 1000
+    thread producer; run make; push items; push logs
+    thread consumer; pop items; run use; done
+    thread logger; pop logs; run log
+    """
+  expect measure_patiently(lines, trial, patience: 50_000).throughput(100) == 50_000.0
+}
+
+test "bursts don't hide a queue that fills slowly" (trial: u8) {
+  lines = """
+    cores 51; routine make 970; routine use 20; queue q 200
+    thread producer 50; run make; push q; done
+    thread consumer; pop q; run use
+    """
+  bench = Bench { workload: samples.parse(lines), length: 40_000, patience: 50_000 }
+  expect bench.measure(trial, none).jobs == 2000
+}
+
+test "a queue between evenly matched threads settles, though it never fills" (trial: u8) {
+  lines = """
+    cores 2; routine a 9..11; queue q 1000000000
+    thread producer; run a; push q; done
+    thread consumer; pop q; run a
+    """
+  expect measure_patiently(lines, trial, patience: 200_000).unsettled.is_empty()
+}
+
+test "waiting finds a deadlock that only comes once a queue is full" {
+  lines = "cores 1; routine a 10; queue q 5000; thread t; run a; push q; done"
+  expect measure_patiently(lines, 0) fails Deadlock { .. }
+}
+
 fn length_for(lines: Str, min_jobs: Int = 100) -> Int {
   choose_length(samples.parse(lines), 1, min_jobs)
 }
@@ -53,4 +150,9 @@ test "the length suits the program's costs and its rarest routine" {
     == 5_000_000_000
   expect length_for("cores 1; routine a 1000000000; thread t; run a; done") == length_limit
   expect length_for("{steady}; routine rare 900; thread u; run rare") == 100_000
+}
+
+test "the length suits the rate that lasts once the queues have settled" {
+  expect length_for(backlog(0)) == 100_000
+  expect length_for(backlog(20_000)) == 100_000
 }

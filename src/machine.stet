@@ -11,6 +11,7 @@ part deadlock
 import random
 import ./agenda { Agenda, Time }
 import ./delays { Account, Ledger }
+import ./settling { Traffic }
 import ./workloads { BarrierId, LockId, QueueId, RoutineId, Step, Workload }
 
 // It stops short of 100, since a thread could then go round forever in no time.
@@ -36,7 +37,14 @@ type Thread {
 }
 
 type LockState { holder: Int? = none, waiters: Waiters = Deque() }
-type QueueState { items: Int = 0, pushers: Waiters = Deque(), poppers: Waiters = Deque() }
+
+type QueueState {
+  items: Int = 0,
+  pushers: Waiters = Deque(),
+  poppers: Waiters = Deque(),
+  traffic: Traffic = Traffic {},
+}
+
 type BarrierState { members: Int, waiters: Waiters = Deque() }
 
 pub data Usage { calls: Int = 0, cycles: Int = 0 }
@@ -120,6 +128,16 @@ pub fn Machine.reading(self) -> Reading {
     usage: @usage,
     accounts: List.filled_by(@threads.size, thread => @ledger.statement(thread)),
   }
+}
+
+// Returns each queue's traffic since the last call.
+pub fn Machine.take_traffic(edit self) -> List<Traffic> {
+  var taken = List<Traffic>()
+  for edit queue in @queues {
+    taken.push(replace(edit queue.traffic, Traffic { lowest: queue.items, highest: queue.items }))
+  }
+
+  taken
 }
 
 // Runs everything that happens before the effective time reaches the deadline.
@@ -212,10 +230,12 @@ fn Machine.release(edit self, id: LockId) {
 
 fn Machine.push(edit self, thread: Int, id: QueueId) -> Bool {
   edit queue = @queues[Int(id)]
+  queue.traffic.pushes += 1
   if queue.poppers.pop_front() is some(popper) {
     @wake(popper)
   } else if queue.items < @workload.queues[id].capacity {
     queue.items += 1
+    queue.traffic.highest = max(queue.traffic.highest, queue.items)
   } else {
     queue.pushers.push_back(thread)
     return false
@@ -230,6 +250,7 @@ fn Machine.pop(edit self, thread: Int, id: QueueId) -> Bool {
     @wake(pusher)  // Its item replaces the one that's taken.
   } else if queue.items > 0 {
     queue.items -= 1
+    queue.traffic.lowest = min(queue.traffic.lowest, queue.items)
   } else {
     queue.poppers.push_back(thread)
     return false

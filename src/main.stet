@@ -11,7 +11,7 @@ import ./report
 
 // Predicts which routine of a threaded program is worth optimizing.
 data Options {
-  cycles: Length?,  // measure N cycles in each experiment, and not as many as suit the program
+  cycles: Length?,  // measure N cycles in each experiment, whether or not the queues have settled
   min_jobs: JobCount = 100,  // an experiment with fewer jobs is inconclusive
   seed: Int = 1,  // seed the random numbers
   command: Command,
@@ -48,7 +48,8 @@ fn load(file: cli.File, options: Options) -> Bench {
   }
 
   length = options.cycles else experiments.choose_length(workload, options.seed, options.min_jobs)
-  Bench { workload, length, seed: options.seed, min_jobs: options.min_jobs }
+  patience: Int? = if options.cycles is none { experiments.settling_calls } else { none }
+  Bench { workload, length, seed: options.seed, min_jobs: options.min_jobs, patience }
 }
 
 fn virtual_speedup(bench: Bench, name: Str, percent: Percent) -> Speedup {

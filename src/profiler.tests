@@ -58,6 +58,18 @@ test "a speedup that crowds out the jobs is a loss, or inconclusive if too few a
   expect found.inconclusive == 4 and found.advice() == :inconclusive
 }
 
+test "a queue that only fails to settle under a speedup still rules out any advice" {
+  workload = samples.parse("""
+    cores 2; routine make 20; routine use 10; queue q 1000000
+    thread producer; run make; push q; done
+    thread consumer; pop q; run use
+    """)
+  found = profile(Bench { workload, length: 4000, patience: 1000 })
+  expect found.baseline == 50_000.0
+  expect found.curves[1].points.map(point => point.estimate is none) == [false, true, true]
+  expect found.inconclusive == 8 and found.unsettled.size == 1 and found.advice() == :inconclusive
+}
+
 type Length = Int where 1 <= it <= 600
 
 test "every routine has a curve, and nothing is predicted from too few jobs" (

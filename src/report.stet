@@ -7,6 +7,7 @@ import ./estimates { Estimate }
 import ./experiments { Bench, Details, Measurement }
 import ./machine { Speedup, Usage }
 import ./profiler { Curve, Profile }
+import ./workloads { QueueId }
 
 // An ordinary profile, with the busiest routine first.
 pub fn busy_profile(bench: Bench, details: Details) -> Text {
@@ -60,12 +61,12 @@ pub fn check(bench: Bench, speedup: Speedup, checked: Check) -> Text {
   rows: List<List<Text>> = [
     [
       "predicted",
-      gain_or_label(bench, checked.predicted),
+      gain_or_label(bench, checked.predicted, checked.unsettled),
       "{checks.predicted_trials} runs of {counted(bench.length, "cycle")}, delaying the other threads",
     ],
     [
       "real",
-      gain_or_label(bench, checked.real),
+      gain_or_label(bench, checked.real, checked.unsettled),
       "{checks.real_trials} runs of {counted(real_length, "cycle")}, with its costs lowered",
     ],
   ]
@@ -73,6 +74,8 @@ pub fn check(bench: Bench, speedup: Speedup, checked: Check) -> Text {
   conclusion = match checked.verdict() {
     :confirmed => "Confirmed: they agree, within their margins of error."
     :refuted => "Refuted: they differ by more than their margins of error. Try more --cycles."
+    :inconclusive if not checked.unsettled.is_empty() =>
+      "Inconclusive: {not_settled(bench, checked.unsettled)}."
     :inconclusive => "Inconclusive: too few jobs were completed. Try more --cycles."
   }
 
@@ -88,18 +91,28 @@ pub fn check(bench: Bench, speedup: Speedup, checked: Check) -> Text {
 fn outcome(bench: Bench, measurement: Measurement) -> Text {
   conclusion = match measurement.throughput(bench.min_jobs) {
     some(throughput) => "{rate(throughput)} {rate_unit}"
-    none => inconclusive(bench)
+    none if measurement.unsettled.is_empty() => "inconclusive ({too_few(bench)})"
+    none => "inconclusive ({not_settled(bench, measurement.unsettled)})"
   }
 
   "{counted(measurement.jobs, "job")} in {counted(measurement.effective(), "cycle")}: {conclusion}"
 }
 
-fn inconclusive(bench: Bench) -> Text { "inconclusive ({too_few(bench)})" }
+// Labels one figure in a report of many experiments. If any of them had an unsettled queue, that
+// may or may not be why, so the reason is left to the report's conclusion.
+fn inconclusive(bench: Bench, unsettled: [QueueId]) -> Text {
+  if unsettled.is_empty() { "inconclusive ({too_few(bench)})" } else { "inconclusive" }
+}
+
+fn not_settled(bench: Bench, queues: [QueueId]) -> Text {
+  names = queues.map(queue => bench.workload.queues[queue].name).join(", ")
+  "{if queues.size == 1 { "queue" } else { "queues" }} {names} hadn't settled"
+}
 
 fn too_few(bench: Bench) -> Text { "fewer than {counted(bench.min_jobs, "job")}" }
 
-fn gain_or_label(bench: Bench, estimate: Estimate?) -> Text {
-  found = estimate else return inconclusive(bench)
+fn gain_or_label(bench: Bench, estimate: Estimate?, unsettled: [QueueId]) -> Text {
+  found = estimate else return inconclusive(bench, unsettled)
   "{signed_percent(found.gain)} {margin(found)}"
 }
 

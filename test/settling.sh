@@ -44,3 +44,25 @@ expect_text out 'Baseline: 5,000 jobs per million cycles'
 
 expect_exit 0 "$PROGRAM" check shared consume 90
 expect_text out 'predicted  +207.7%'
+
+# This queue would take years to fill. The exit codes are those for too few jobs.
+write_logger 9223372036854775807
+expect_exit 0 "$PROGRAM" profile logger
+expect_text out "Inconclusive: queue lines hadn't settled."
+
+expect_exit 1 "$PROGRAM" check logger handle 10
+expect_text out "Inconclusive: queue lines hadn't settled."
+
+expect_exit 0 "$PROGRAM" run logger
+expect_text out "inconclusive (queue lines hadn't settled)"
+
+# This one gets full just within the limit, after 4,950,000 calls.
+write_logger 550000
+expect_exit 0 "$PROGRAM" run logger
+expect_text out '800.0 jobs per million cycles'
+
+# With the highest costs, it's the cycles that run out, and no clock may overflow on the way.
+printf 'cores 1\nroutine a 1000000000\nqueue q 1000000000\n' > costly
+printf 'thread producer 2\nrun a\npush q\ndone\nthread consumer\npop q\nrun a\n' >> costly
+expect_exit 1 "$PROGRAM" check costly a 1
+expect_text out "Inconclusive: queue q hadn't settled."
