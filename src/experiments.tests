@@ -1,3 +1,4 @@
+import ./plain_machine { PlainMachine }
 import ./samples
 
 const steady = "cores 2; routine a 10; thread t 2; run a; done"
@@ -137,6 +138,68 @@ test "a queue between evenly matched threads settles, though it never fills" (tr
 test "waiting finds a deadlock that only comes once a queue is full" {
   lines = "cores 1; routine a 10; queue q 5000; thread t; run a; push q; done"
   expect measure_patiently(lines, 0) fails Deadlock { .. }
+}
+
+// Follows the rule in README.md, on the plain machine. It shares only the first warm-up's length.
+fn measure_plainly(bench: Bench, patience: Int, speedup: Speedup?) -> Measurement {
+  var machine = PlainMachine.new(bench.workload, bench.seed << 32, speedup)
+  var start = 0, warm_up = warm_up_length(bench.length, bench.seed << 32)
+  loop {
+    calls_before = machine.calls
+    stretches = [warm_up / 2, warm_up, warm_up + bench.length / 2, warm_up + bench.length]
+    var traffic = List<List<Traffic>>(), warm = (0, 0, 0)
+    for i, end in stretches {
+      machine.run_until(start + end)
+      traffic.push(machine.take_traffic())
+      if i == 1 { warm = (machine.jobs, machine.clock, machine.inserted) }
+    }
+
+    var unsettled = List<QueueId>()
+    for queue in 0..bench.workload.queues.size {
+      pushes = traffic.sum(stretch => stretch[queue].pushes)
+      lows = traffic.map(stretch => stretch[queue].lowest).sorted()
+      highs = traffic.map(stretch => stretch[queue].highest).sorted()
+      if 500 * min(lows[3] - lows[0], highs[3] - highs[0]) > pushes {
+        unsettled.push(QueueId.at(bench.workload.queues, queue))
+      }
+    }
+
+    if unsettled.is_empty() or calls_before >= patience {
+      return Measurement {
+        jobs: machine.jobs - warm.0,
+        elapsed: machine.clock - warm.1,
+        inserted: machine.inserted - warm.2,
+        unsettled,
+      }
+    }
+
+    start += warm_up + bench.length
+    warm_up = start
+  }
+}
+
+test "an experiment reports the round that README.md says it does" (
+  seed: u16,
+  percent: machine.Percent?,
+) {
+  var rng = random.new(seed), workload = samples.generate(seed, false)
+  for edit queue in workload.queues { queue.capacity = [1, 5, 30, 9999][rng.below(4)] }
+  routine = workloads.RoutineId.at(workload.routines, rng.below(3))
+  speedup = percent.map(saved => Speedup { routine, percent: saved, method: :virtual })
+
+  patience = rng.between(1, 150)
+  bench = Bench { workload, length: rng.between(50, 300), seed, patience }
+  expect bench.measure(0, speedup) == measure_plainly(bench, patience, speedup)
+}
+
+test "a queue that swings between the same levels has settled in the first round" (trial: u8) {
+  // Each stretch sees it empty and with three items, and may end with any number.
+  lines = """
+    cores 1; routine a 7; queue q 9
+    thread t; push q; run a; push q; run a; push q; run a; pop q; run a; pop q; run a; pop q; run a
+    done
+    """
+  expect measure_patiently(lines, trial, patience: 0).unsettled.is_empty()
 }
 
 fn length_for(lines: Str, min_jobs: Int = 100) -> Int {

@@ -44,6 +44,8 @@ type QueueState {
   poppers: Waiters = Deque(),
   traffic: Traffic = Traffic {},
 }
+  // No level escapes the record that says whether the queue has settled.
+  claim @traffic.lowest <= @items <= @traffic.highest
 
 type BarrierState { members: Int, waiters: Waiters = Deque() }
 

@@ -43,6 +43,21 @@ test "an empty queue holds its consumers back" {
     == 10
 }
 
+test "a queue's traffic has the levels that it reached between the ends of a stretch" {
+  workload = samples.parse("""
+    cores 1; routine a 10; queue q 9
+    thread t; push q; push q; run a; push q; push q; run a; pop q; pop q; pop q; push q; run a; done
+    """)
+  var machine = Machine.new(workload, 1)
+  machine.run_until(5)
+  expect machine.take_traffic() == [Traffic { lowest: 0, highest: 2, pushes: 2 }]
+
+  // It starts and ends this stretch with two items.
+  machine.run_until(25)
+  expect machine.take_traffic() == [Traffic { lowest: 1, highest: 4, pushes: 3 }]
+  expect machine.take_traffic() == [Traffic { lowest: 2, highest: 2, pushes: 0 }]
+}
+
 test "a barrier makes its members wait for the slowest" {
   expect jobs_in_1000_cycles("""
     cores 4; routine fast 1; routine slow 50; barrier b
@@ -81,6 +96,7 @@ test "the machine agrees with one that goes cycle by cycle, and has no delay cou
     expect (machine.clock, machine.ledger.total, machine.jobs)
       == (plain.clock, plain.inserted, plain.jobs)
     expect machine.usage.map(usage => usage.cycles) == plain.routine_cycles
+    expect machine.take_traffic() == plain.take_traffic()
   }
 }
 

@@ -3,6 +3,7 @@
 // delay is added at once to the pause of each other thread that has a core.
 import random
 import ./machine { Speedup }
+import ./settling { Traffic }
 import ./workloads { Step, Workload }
 
 type State = on_core | needs_core | blocked(Step)
@@ -18,10 +19,14 @@ type Thread {
   full_cost: Int = 0,  // of all its calls of the routine that's sped up
 }
 
+// Every level that a queue has had in this stretch, and how often a thread came to push.
+type History { levels: List<Int>, pushes: Int = 0 }
+
 pub type PlainMachine {
   pub clock: Int = 0,
   pub inserted: Int = 0,
   pub jobs: Int = 0,
+  pub calls: Int = 0,
   pub routine_cycles: List<Int>,
   workload: Workload,
   speedup: Speedup?,
@@ -29,6 +34,7 @@ pub type PlainMachine {
   tickets: Int = 0,
   is_held: List<Bool>,
   items: List<Int>,
+  histories: List<History>,
 }
 
 pub fn PlainMachine.new(workload: Workload, seed: Int, speedup: Speedup?) -> PlainMachine {
@@ -38,6 +44,7 @@ pub fn PlainMachine.new(workload: Workload, seed: Int, speedup: Speedup?) -> Pla
     speedup,
     is_held: workload.locks.map(_ => false),
     items: workload.queues.map(_ => 0),
+    histories: workload.queues.map(_ => History { levels: [0] }),
   }
 
   for group in workload.groups {
@@ -59,6 +66,7 @@ pub fn PlainMachine.run_until(edit self, deadline: Int) {
       while @threads[id].can_act() {
         is_call = @threads[id].steps.get(@threads[id].at) is some(:run(_))
         @step(id)
+        for queue, level in @items { @histories[queue].levels.push(level) }
         if is_call { break }
       }
 
@@ -76,6 +84,15 @@ pub fn PlainMachine.run_until(edit self, deadline: Int) {
   }
 }
 
+// Ends one stretch, and begins the next.
+pub fn PlainMachine.take_traffic(edit self) -> List<Traffic> {
+  histories = replace(edit @histories, @items.map(level => History { levels: [level] }))
+  histories.map(history => {
+    levels = history.levels.sorted()
+    Traffic { lowest: levels[0], highest: levels[levels.size - 1], pushes: history.pushes }
+  })
+}
+
 fn Thread.can_act(self) -> Bool { @state == :on_core and @work_left == 0 and @pause_left == 0 }
 
 fn PlainMachine.step(edit self, id: Int) {
@@ -89,6 +106,7 @@ fn PlainMachine.step(edit self, id: Int) {
   @threads[id].at += 1
   match step {
     :run(routine) => {
+      @calls += 1
       low = @workload.routines[routine].min_cost
       high = @workload.routines[routine].max_cost
       cost = if low == high { low } else { @threads[id].rng.between(low, high) }
@@ -102,6 +120,7 @@ fn PlainMachine.step(edit self, id: Int) {
     }
     :release(lock) => @is_held[Int(lock)] = @unblock(:acquire(lock))
     :push(queue) => {
+      @histories[Int(queue)].pushes += 1
       if @unblock(:pop(queue)) { return }
       is_full = @items[Int(queue)] == @workload.queues[queue].capacity
       if is_full { @enter(id, :blocked(step)) } else { @items[Int(queue)] += 1 }

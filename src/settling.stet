@@ -12,6 +12,14 @@ const pushes_per_stray_item = 500
 // settled keeps coming back to at least one of them, which is usually empty or full, however far
 // bursts and random costs swing it in between.
 pub fn has_settled(stretches: [Traffic]) -> Bool {
+  // The rule as README.md gives it.
+  spec pushes = stretches.sum(stretch => stretch.pushes)
+  claim if pushes >= 0 {
+    result
+      == (stretches.all(a => stretches.all(b => 500 * (a.lowest - b.lowest) <= pushes))
+        or stretches.all(a => stretches.all(b => 500 * (a.highest - b.highest) <= pushes)))
+  }
+
   leeway = stretches.sum(stretch => stretch.pushes) / pushes_per_stray_item
   are_within(leeway, stretches.map(stretch => stretch.lowest))
     or are_within(leeway, stretches.map(stretch => stretch.highest))
