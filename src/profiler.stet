@@ -132,12 +132,25 @@ fn Curve.average(self) -> Estimate? {
 }
 
 fn Curve.rank_key(self) -> F64 {
+  claim if @average() is some(average) { identical(result, -average.gain) }
+
   if @average() is some(average) { -average.gain } else { F64.infinity() }
 }
 
 fn promising(curves: [Curve], share_of_best: F64) -> List<RoutineId> {
+  // A routine that still has a chance is never dropped.
+  claim every curve in curves {
+    if has_a_chance(curve, curves, share_of_best) { result.has(curve.routine) }
+  }
+
   var bar = worthwhile_gain
   for curve in curves {
+    invariant every other in curves {
+      if has_a_chance(other, curves, share_of_best) {
+        other.average() is some(hope) and hope.gain + hope.margin >= bar
+      }
+    }
+
     if curve.average() is some(average) { bar = max(bar, share_of_best * average.low()) }
   }
 
@@ -146,9 +159,38 @@ fn promising(curves: [Curve], share_of_best: F64) -> List<RoutineId> {
     .map(curve => curve.routine)
 }
 
+// At the top of its margin, it gains 1% or more, and its share of what each rival does at the
+// bottom.
+spec fn has_a_chance(curve: Curve, rivals: [Curve], share: F64) -> Bool {
+  hope = curve.average() else return false
+  hope.gain + hope.margin >= 0.01 and every rival in rivals {
+    if rival.average() is some(sure) {
+      hope.gain + hope.margin >= share * (sure.gain - sure.margin)
+    }
+  }
+}
+
+// It gains 1% or more, even at the bottom of its margin.
+spec fn clearly_helps(curve: Curve) -> Bool {
+  curve.average() is some(average) and average.gain - average.margin >= 0.01
+}
+
 pub fn Profile.advice(self) -> Advice {
   // The routine whose experiment fell short could be the best one.
   claim (result is :inconclusive) == (@inconclusive > 0)
+
+  // No routine is recommended on noise, and none that clearly helps is passed over for a lower one.
+  claim if result is :optimize(chosen) {
+    any rank, curve in @curves {
+      identical(curve, chosen)
+        and clearly_helps(curve)
+        and every higher in @curves[..rank] { not clearly_helps(higher) }
+    }
+  }
+
+  claim if result is :nothing_helps {
+    every curve in @curves { not clearly_helps(curve) }
+  }
 
   if @inconclusive > 0 { return :inconclusive }
   best = @curves.first_where(

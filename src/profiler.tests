@@ -94,3 +94,92 @@ test "every routine has a curve, and nothing is predicted from too few jobs" (
 
   expect (found.advice() == :inconclusive) == is_any_short
 }
+
+// Makes a curve from a gain and a margin at each of 30%, 60% and 90%, in percent.
+fn curve_of(number: Int, gains: [F64; 3], margins: [F64; 3]) -> Curve {
+  points = List.filled_by(3, i => Point {
+    percent: Percent(30 * (i + 1)),
+    estimate: Estimate { gain: gains[i] / 100.0, margin: margins[i] / 100.0 },
+  })
+
+  routine = RoutineId.at(samples.parse(pipeline).routines, number)
+  Curve { routine, points, experiments: 12 }
+}
+
+// Each routine has the same gain and margin at every speedup.
+fn flat_curves(estimates: [(F64, F64)]) -> List<Curve> {
+  List.filled_by(estimates.size, i => curve_of(i, [estimates[i].0; 3], [estimates[i].1; 3]))
+}
+
+test "a curve's average is of its gains and margins at 30%, 60% and 90% alone" {
+  var curve = curve_of(0, [25.0, 50.0, 150.0], [6.25, 25.0, 6.25])
+  curve.points.insert(0, Point { percent: 10, estimate: Estimate { gain: 9.0, margin: 9.0 } })
+  curve.points.insert(1, Point { percent: 20, estimate: none })
+  expect curve.average() == Estimate { gain: 0.75, margin: 0.125 }
+
+  curve.points[each(2, 3, 4)].estimate = none
+  expect curve.average() is none
+}
+
+test "a routine that pays off early outranks one that's better at 90%" {
+  // The two lines each do a job in 120 cycles. Speeding up `early` gains 21%, 50% and 50%, as the
+  // feeder comes to set its pace. Speeding up `late` gains 10%, 26% and 54%.
+  found = profile_of(
+    """
+      cores 3; routine late 69; routine early 120; routine feed 60; routine rest 51; queue q 1
+      thread feeder; run feed; push q
+      thread first; pop q; run early; done
+      thread second; run late; run rest; done
+      """,
+    60_000,
+  )
+  expect found.curves.map(curve => Int(curve.routine)) == [1, 0, 3, 2]
+  expect found.advice() == :optimize(found.curves[0])
+
+  at_90 = found.curves.filter_map(curve => curve.points.last()?.estimate?.gain)
+  expect at_90[0] < at_90[1]
+}
+
+fn advice_for(estimates: [(F64, F64)]) -> Text {
+  curves = flat_curves(estimates)
+  found = Profile {
+    baseline: 1.0,
+    usage: [],
+    curves,
+    experiments: 0,
+    inconclusive: 0,
+    unsettled: [],
+  }
+
+  match found.advice() {
+    :optimize(curve) => "optimize {Int(curve.routine)}"
+    :nothing_helps => "nothing helps"
+    :inconclusive => "inconclusive"
+  }
+}
+
+test "a routine is only recommended if its gain, less its margin, is 1% or more" {
+  expect advice_for([(5.0, 3.99)]) == "optimize 0"
+  expect advice_for([(5.0, 4.01)]) == "nothing helps"
+  expect advice_for([(-5.0, 0.1)]) == "nothing helps"
+  expect advice_for([]) == "nothing helps"
+}
+
+test "the advice is the highest ranked routine that clearly helps" {
+  expect advice_for([(30.0, 40.0), (20.0, 18.0), (10.0, 0.1)]) == "optimize 1"
+  expect advice_for([(20.0, 1.0), (20.0, 1.0)]) == "optimize 0"
+}
+
+fn contenders_for(round: Round, estimates: [(F64, F64)]) -> List<Int> {
+  share = round.share_of_best else panic("it isn't the first round")
+  promising(flat_curves(estimates), share).map(routine => Int(routine))
+}
+
+test "a routine stays in for as long as its margin leaves it a chance" {
+  // The best one surely gains 40%, so the others need a chance of 4%, and then of 20%.
+  expect contenders_for(:chart, [(2.0, 2.1), (50.0, 10.0), (2.0, 1.9)]) == [0, 1]
+  expect contenders_for(:refine, [(10.0, 10.1), (50.0, 10.0), (10.0, 9.9)]) == [0, 1]
+
+  // With no clear gain anywhere, they need a chance of 1%.
+  expect contenders_for(each(:chart, :refine), [(0.5, 0.49), (-3.0, 4.01)]) == [1]
+}
