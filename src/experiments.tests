@@ -215,6 +215,37 @@ test "the length suits the program's costs and its rarest routine" {
   expect length_for("{steady}; routine rare 900; thread u; run rare") == 100_000
 }
 
+test "the length sees 4,000 jobs, 40 for each thread, and twice the minimum" {
+  // One core does a job in 10 cycles, however many threads share it.
+  expect length_for("cores 1; routine a 10; thread t 125; run a; done") == 50_000
+  expect length_for("cores 1; routine a 10; thread t 126; run a; done") == 100_000
+  expect length_for("cores 1; routine a 10; thread t 4096; run a; done") == 2_000_000
+
+  // In 2,000,000 cycles, these do 4,000 jobs and about 3,992.
+  expect length_for("cores 1; routine a 500; thread t; run a; done") == 2_000_000
+  expect length_for("cores 1; routine a 501; thread t; run a; done") == 5_000_000
+
+  expect length_for(steady, min_jobs: 2000) == 20_000
+  expect length_for(steady, min_jobs: 2001) == 50_000
+}
+
+fn length_with_rare_routine(cost: Int) -> Int {
+  length_for(
+    "cores 2; routine a 10; routine rare {cost}; thread t; run a; done; thread u; run rare"
+  )
+}
+
+test "the length sees 100 calls of each routine, unless that would take a million calls" {
+  expect length_with_rare_routine(500) == 50_000
+  expect length_with_rare_routine(506) == 100_000
+  expect length_with_rare_routine(1_000_000_000) == 10_000_000
+}
+
+test "the first warm-up is from a quarter to a half of the length, and varies with the trial" {
+  lengths = Set.of(List.filled_by(200, trial => warm_up_length(20, trial)))
+  expect lengths.keys().sorted() == [5, 6, 7, 8, 9, 10]
+}
+
 test "the length suits the rate that lasts once the queues have settled" {
   expect length_for(backlog(0)) == 100_000
   expect length_for(backlog(20_000)) == 100_000
