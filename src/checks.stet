@@ -17,10 +17,7 @@ pub data Check { predicted: Estimate?, real: Estimate?, unsettled: List<QueueId>
 pub type Verdict = confirmed | refuted | inconclusive
 
 pub fn check(bench: Bench, routine: RoutineId, percent: Percent) -> Check {
-  longer = Bench { ..bench, length: bench.length * length_factor }
-  predicted = run_trials(bench, Speedup { routine, percent, method: :virtual }, 0, predicted_trials)
-  real =
-    run_trials(longer, Speedup { routine, percent, method: :real }, predicted_trials, real_trials)
+  (predicted, real) = run_both_ways(bench, routine, percent)
   measurements = (predicted + real).flat_map(trial => [trial.baseline, trial.sped_up])
   Check {
     predicted: estimates.estimate(predicted, bench.min_jobs),
@@ -29,7 +26,35 @@ pub fn check(bench: Bench, routine: RoutineId, percent: Percent) -> Check {
   }
 }
 
+// Returns the trials that predict the gain, and those that really have it.
+fn run_both_ways(bench: Bench, routine: RoutineId, percent: Percent) -> (List<Trial>, List<Trial>) {
+  // The first come from delaying the other threads, and the second from lowering the costs.
+  claim if succeeds {
+    any run_trials(_, speedup, _, _) returned trials {
+      speedup == Speedup { routine, percent, method: :virtual } and trials == result.0
+    }
+  }
+
+  claim if succeeds {
+    any run_trials(_, speedup, _, _) returned trials {
+      speedup == Speedup { routine, percent, method: :real } and trials == result.1
+    }
+  }
+
+  longer = Bench { ..bench, length: bench.length * length_factor }
+  predicted = run_trials(bench, Speedup { routine, percent, method: :virtual }, 0, predicted_trials)
+  real =
+    run_trials(longer, Speedup { routine, percent, method: :real }, predicted_trials, real_trials)
+  (predicted, real)
+}
+
 fn run_trials(bench: Bench, speedup: Speedup, first_trial: Int, count: Size) -> List<Trial> {
+  claim if succeeds {
+    every i, trial in result {
+      bench.measure(first_trial + i, speedup) returns trial.sped_up
+    }
+  }
+
   parallel.filled_by(count, i => Trial {
     baseline: bench.measure(first_trial + i, none),
     sped_up: bench.measure(first_trial + i, speedup),

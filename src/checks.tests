@@ -26,6 +26,34 @@ test "halving a third of a thread's work gains a fifth, as Amdahl's law says" {
   }
 }
 
+// Both ways complete the same jobs, so only their delays and cycles tell them apart.
+test "the predicted runs insert delays, and the real ones lower the cost and insert none" {
+  workload = samples.parse("cores 2; routine a 10; thread t 2; run a; done")
+  (predicted, real) =
+    run_both_ways(Bench { workload, length: 1000 }, RoutineId.at(workload.routines, 0), 50)
+
+  expect predicted == List.filled(24, Trial {
+    baseline: experiments.Measurement { jobs: 200, elapsed: 1000, inserted: 0 },
+    sped_up: experiments.Measurement { jobs: 400, elapsed: 3000, inserted: 2000 },
+  })
+
+  expect real == List.filled(8, Trial {
+    baseline: experiments.Measurement { jobs: 2000, elapsed: 10_000, inserted: 0 },
+    sped_up: experiments.Measurement { jobs: 4000, elapsed: 10_000, inserted: 0 },
+  })
+}
+
+test "each trial has its own random numbers, which its two experiments share" {
+  // Nothing calls the routine that's sped up, so only random numbers can make two runs differ.
+  workload = samples.parse("cores 1; routine unused 1; routine a 1..99; thread t; run a; done")
+  bench = Bench { workload, length: 5000 }
+  (predicted, real) = run_both_ways(bench, RoutineId.at(workload.routines, 0), 50)
+  for i, trial in predicted + real {
+    expected = Bench { ..bench, length: if i < 24 { 5000 } else { 50_000 } }.measure(i, none)
+    expect trial == Trial { baseline: expected, sped_up: expected }
+  }
+}
+
 test "a prediction is refuted if its experiments ended before a queue could fill" {
   checked = check_of(
     """

@@ -2,7 +2,7 @@
 // routines that might still be among the best.
 import parallel
 import ./estimates { Estimate, Trial }
-import ./experiments { Bench, Measurement }
+import ./experiments { Bench, Details, Measurement }
 import ./machine { Percent, Speedup, Usage }
 import ./workloads { QueueId, RoutineId }
 
@@ -41,10 +41,15 @@ type Study {
 }
 
 pub fn profile(bench: Bench) -> Profile {
+  claim never uses machine.Machine.new except [observe_virtually]
+
   routines =
     List.filled_by(bench.workload.routines.size, i => RoutineId.at(bench.workload.routines, i))
   var study = Study {
-    baselines: parallel.filled_by(Round.refine.trials, trial => bench.measure(trial, none)),
+    baselines: parallel.filled_by(
+      Round.refine.trials,
+      trial => observe_virtually(bench, trial, none).measurement,
+    ),
     results: routines.map(_ => Map()),
   }
 
@@ -60,7 +65,7 @@ pub fn profile(bench: Bench) -> Profile {
   measurements = study.baselines + study.results.flat_map(results => results.values().join([]))
   Profile {
     baseline: study.baseline(bench),
-    usage: bench.observe(0, none).usage,
+    usage: observe_virtually(bench, 0, none).usage,
     curves: routines
       .map(routine => study.curve(bench, routine))
       .sorted_by(curve => curve.rank_key()),
@@ -70,19 +75,28 @@ pub fn profile(bench: Bench) -> Profile {
   }
 }
 
+// A profile never lowers a cost. The gains would be the same, so no report would show it.
+fn observe_virtually(bench: Bench, trial: Int, speedup: Speedup?) -> Details {
+  proved require if speedup is some(tried) { tried.method == :virtual }
+
+  bench.observe(trial, speedup)
+}
+
 fn Study.run_round(edit self, bench: Bench, round: Round, routines: [RoutineId]) {
-  var plan = List<(Speedup, Int)>()
+  var plan = List<(RoutineId, Percent, Int)>()
   for routine in routines {
     for percent in round.step..=top_percent by round.step {
-      speedup = Speedup { routine, percent: Percent(percent), method: :virtual }
-      done = @results[Int(routine)].get_or_insert(speedup.percent, []).size
-      for trial in done..round.trials { plan.push((speedup, trial)) }
+      done = @results[Int(routine)].get_or_insert(Percent(percent), []).size
+      for trial in done..round.trials { plan.push((routine, Percent(percent), trial)) }
     }
   }
 
-  measured = parallel.map(plan, ((speedup, trial)) => bench.measure(trial, speedup))
-  for i, (speedup, _) in plan {
-    @results[Int(speedup.routine)].get_or_insert(speedup.percent, []).push(measured[i])
+  measured = parallel.map(plan, ((routine, percent, trial)) => {
+    observe_virtually(bench, trial, Speedup { routine, percent, method: :virtual }).measurement
+  })
+
+  for i, (routine, percent, _) in plan {
+    @results[Int(routine)].get_or_insert(percent, []).push(measured[i])
   }
 }
 

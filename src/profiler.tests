@@ -26,6 +26,23 @@ test "the routine that limits the output comes first, and gets the most experime
   }
 }
 
+test "a profile's experiments insert a delay for each cycle that the speedup would save" {
+  workload = samples.parse("cores 2; routine a 100; thread t 2; run a; done")
+  var study = Study { baselines: [], results: [Map()] }
+  round = each(Round.all)
+
+  // Whatever the speedup, this is a whole number of calls.
+  length = 25_200
+  study.run_round(Bench { workload, length }, round, [RoutineId.at(workload.routines, 0)])
+  expect study.results[0].size == 90 / round.step
+  for percent, measured in study.results[0] {
+    jobs = 2 * length / (100 - percent)
+    inserted = jobs * percent
+    expect measured
+      == List.filled(round.trials, Measurement { jobs, elapsed: length + inserted, inserted })
+  }
+}
+
 test "two equal bottlenecks leave no routine worth optimizing alone" {
   found = profile_of(
     """
