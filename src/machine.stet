@@ -2,16 +2,13 @@
 //
 // A thread keeps its core until it blocks or reaches the end of its steps. Cores, locks and queues
 // serve their waiters in order of arrival, and threads that act in the same cycle go by number.
-//
-// The clock runs on through inserted delays, and the *effective time* is the clock less those
-// delays. A thread always pauses for what it owes before it takes a step, so steps happen in the
-// order that they would if the routine were really faster.
 part deadlock
 
 import random
-import ./agenda { Agenda, Time }
-import ./delays { Account, Ledger }
+import ./agenda { Time }
+import ./delays { Account }
 import ./settling { Traffic }
+import ./timeline { Timeline }
 import ./workloads { BarrierId, LockId, QueueId, RoutineId, Step, Workload }
 
 // It stops short of 100, since a thread could then go round forever in no time.
@@ -30,7 +27,6 @@ type Thread {
   group: Int,
   first_step: Int,
   next_step: Int,
-  busy_until: Int = 0,
   saved_hundredths: Int = 0,  // what's left over from rounding its savings down to whole cycles
   // With a generator for each thread, its calls cost the same however the threads interleave.
   rng: random.Rng,
@@ -61,15 +57,13 @@ pub data Reading {
 }
 
 pub type Machine {
-  clock: Int = 0,
+  timeline: Timeline,
   jobs: Int = 0,
   usage: List<Usage>,  // for each routine, counted as a call starts
   workload: Workload,
   speedup: Speedup?,
-  ledger: Ledger,
   code: List<Step?>,  // every group's steps, with a none after each group's last
   threads: List<Thread>,
-  agenda: Agenda,  // the threads that have a core, by effective time
   idle_cores: Int,
   runnable: Waiters = Deque(),  // the threads that only lack a core
   locks: List<LockState>,
@@ -90,11 +84,10 @@ pub fn Machine.new(workload: Workload, seed: i128, speedup: Speedup? = none) -> 
   }
 
   var machine = Machine {
+    timeline: Timeline.new(threads.size),
     usage: workload.routines.map(_ => Usage {}),
     workload,
     speedup,
-    ledger: Ledger.new(threads.size),
-    agenda: Agenda.new(threads.size),
     code,
     threads,
     idle_cores: workload.cores,
@@ -118,17 +111,17 @@ fn barriers_of(workload: Workload) -> List<BarrierState> {
   barriers
 }
 
-pub fn Machine.effective_time(self) -> Int { @clock - @ledger.total }
+pub fn Machine.effective_time(self) -> Int { @timeline.effective_time() }
 
 pub fn Machine.reading(self) -> Reading {
   claim result.clock - result.inserted == @effective_time()
 
   Reading {
-    clock: @clock,
-    inserted: @ledger.total,
+    clock: @timeline.clock,
+    inserted: @timeline.ledger.total,
     jobs: @jobs,
     usage: @usage,
-    accounts: List.filled_by(@threads.size, thread => @ledger.statement(thread)),
+    accounts: List.filled_by(@threads.size, thread => @timeline.ledger.statement(thread)),
   }
 }
 
@@ -147,12 +140,8 @@ pub fn Machine.run_until(edit self, deadline: Time) {
   require deadline >= @effective_time()
   claim @effective_time() == deadline
 
-  while @agenda.first_before(deadline) is some(thread) {
-    @clock = @threads[thread].busy_until + @ledger.pay(thread)
-    @take_steps(thread)
-  }
-
-  @clock = deadline + @ledger.total
+  while @timeline.next_turn(deadline) is some(thread) { @take_steps(thread) }
+  @timeline.skip_to(deadline)
 }
 
 // Takes the thread's steps until it starts a routine or gives up its core.
@@ -190,11 +179,11 @@ inline fn Machine.call(edit self, thread: Int, routine: RoutineId) {
   low = @workload.routines[routine].min_cost
   high = @workload.routines[routine].max_cost
   var cost: Int = if low == high { low } else { @threads[thread].rng.between(low, high) }
+  var delay = 0
   if @speedup is some(speedup) and speedup.routine == routine {
     saved = @threads[thread].saving(cost, speedup.percent)
     match speedup.method {
-      // This can't wait until the call ends, or another thread could get ahead in the meantime.
-      :virtual => @ledger.insert(thread, saved)
+      :virtual => delay = saved
       :real => cost -= saved
     }
   }
@@ -202,7 +191,7 @@ inline fn Machine.call(edit self, thread: Int, routine: RoutineId) {
   edit usage = @usage[Int(routine)]
   usage.calls += 1
   usage.cycles += cost
-  @occupy(thread, cost)
+  @timeline.work(thread, cost, delay)
 }
 
 // Carries the fraction of a cycle over to the next call, so that a cheap routine gets faster too.
@@ -275,23 +264,10 @@ fn Machine.arrive(edit self, thread: Int, id: BarrierId) -> Bool {
 fn Machine.wake(edit self, thread: Int) {
   if @idle_cores == 0 { return @runnable.push_back(thread) }
   @idle_cores -= 1
-  @take_core(thread)
+  @timeline.wake(thread)
 }
 
 fn Machine.leave_core(edit self, thread: Int) {
-  @agenda.remove(thread)
-  @ledger.block(thread)
-  if @runnable.pop_front() is some(next) { @take_core(next) } else { @idle_cores += 1 }
-}
-
-fn Machine.take_core(edit self, thread: Int) {
-  @ledger.wake(thread)
-  @occupy(thread, 0)
-}
-
-// The thread owes nothing now. A later delay puts off its next step and adds to the total by the
-// same amount, so its effective time stays put, and the agenda never has to be reordered.
-inline fn Machine.occupy(edit self, thread: Int, cycles: Int) {
-  @threads[thread].busy_until = @clock + cycles
-  @agenda.schedule(thread, Time(@clock + cycles - @ledger.total))
+  @timeline.block(thread)
+  if @runnable.pop_front() is some(next) { @timeline.wake(next) } else { @idle_cores += 1 }
 }

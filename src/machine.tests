@@ -93,7 +93,7 @@ test "the machine agrees with one that goes cycle by cycle, and has no delay cou
   for deadline in 0..400 by 37 {
     machine.run_until(deadline)
     plain.run_until(deadline)
-    expect (machine.clock, machine.ledger.total, machine.jobs)
+    expect (machine.timeline.clock, machine.timeline.ledger.total, machine.jobs)
       == (plain.clock, plain.inserted, plain.jobs)
     expect machine.usage.map(usage => usage.cycles) == plain.routine_cycles
     expect machine.take_traffic() == plain.take_traffic()
@@ -118,8 +118,9 @@ test "a virtual speedup completes each job in the same effective cycle as a real
 
   // What was inserted is just what the real speedup saved, and the real one inserts nothing.
   saved = paused.usage[number].cycles - lowered.usage[number].cycles
-  expect paused.ledger.total == saved and paused.clock - saved == lowered.clock
-  expect lowered.ledger.total == 0
+  expect paused.timeline.ledger.total == saved
+    and paused.timeline.clock - saved == lowered.timeline.clock
+  expect lowered.timeline.ledger.total == 0
 }
 
 fn sped_up(lines: Str, name: Str, percent: Percent, method: Method) -> Machine {
@@ -140,8 +141,8 @@ test "a thread pauses for a delay if it's running, and not if it's blocked" {
   // The first call of slow ends at 100 on the clock, and its delay of 40 puts that at 60. The
   // consumer waited for it, so it only pauses for the second call, which starts as it wakes.
   machine.run_until(71)
-  expect (machine.clock, machine.jobs) == (71 + 80, 1)
-  expect machine.ledger.accounts == [
+  expect (machine.timeline.clock, machine.jobs) == (71 + 80, 1)
+  expect machine.timeline.ledger.accounts == [
     Account { sat_through: 40, paused: 40, is_blocked: true },
     Account { own: 80, is_blocked: false },
     Account { paused: 80, is_blocked: false },
@@ -177,7 +178,9 @@ test deadlock_after_1000_cycles {
   "routine long 9999; barrier b; thread t; run a; wait b; done; thread u; run long; wait b" => none
 }
 
-fn Thread.progress(self) -> (Int, Int) { (@next_step, @busy_until) }
+fn Machine.progress(self, thread: Int) -> (Int, Int) {
+  (@threads[thread].next_step, @timeline.busy_until[thread])
+}
 
 test "a deadlock is found when no thread can act, and only names threads that never act again" (
   seed: u32,
@@ -186,9 +189,9 @@ test "a deadlock is found when no thread can act, and only names threads that ne
   var machine = Machine.new(samples.generate(seed, is_tangled), seed)
   var stuck = List<Int>()
   for deadline in 0..1000 by 7 {
-    before = stuck.map(thread => machine.threads[thread].progress())
+    before = stuck.map(thread => machine.progress(thread))
     machine.run_until(deadline)
-    expect stuck.map(thread => machine.threads[thread].progress()) == before
+    expect stuck.map(thread => machine.progress(thread)) == before
 
     stuck = machine.stuck_threads()
     if not is_tangled { expect stuck.is_empty() }
