@@ -12,9 +12,60 @@ pub type Timeline {
   pub readonly busy_until: List<Int>,  // for each thread, on the clock, and without what it owes
   agenda: Agenda,                      // the threads that have a core, by effective time
 }
+  claim @ledger.accounts.size == @busy_until.size and @agenda.thread_count() == @busy_until.size
+  // A thread is on the agenda just while it has a core, for when its routine and its pause are
+  // over.
+  claim every thread, end in @busy_until {
+    if @ledger.accounts[thread].is_blocked {
+      @agenda.time_of(thread) is none
+    } else {
+      @agenda.time_of(thread) == end + @ledger.debt(thread) - @ledger.total
+    }
+  }
+  // The clock never runs past a thread that's ready to act.
+  claim every thread, end in @busy_until {
+    @ledger.accounts[thread].is_blocked or @clock <= end + @ledger.debt(thread)
+  }
+
+pub spec fn Timeline.now(self) -> Int { @clock - @ledger.total }
+
+pub spec fn Timeline.has_core(self, thread: Int) -> Bool {
+  0 <= thread < @ledger.accounts.size and not @ledger.accounts[thread].is_blocked
+}
+
+pub spec fn Timeline.is_blocked(self, thread: Int) -> Bool {
+  0 <= thread < @ledger.accounts.size and @ledger.accounts[thread].is_blocked
+}
+
+// When the thread will have finished its routine and then its pause, on the clock.
+pub spec fn Timeline.ready_at(self, thread: Int) -> Int {
+  (@busy_until.get(thread) else 0) + @ledger.debt(thread)
+}
+
+// The same, in effective time.
+pub spec fn Timeline.due(self, thread: Int) -> Int { @ready_at(thread) - @ledger.total }
+
+// The thread has finished its routine, and has paused for every delay that it owed.
+pub spec fn Timeline.may_act(self, thread: Int) -> Bool {
+  @has_core(thread) and @ledger.debt(thread) == 0 and @ready_at(thread) == @clock
+}
+
+// No other thread has blocked, woken or paused, and each is due when it was.
+pub spec fn others_carry_on(before: Timeline, after: Timeline, thread: Int) -> Bool {
+  after.ledger.accounts.size == before.ledger.accounts.size
+    and every other in 0..after.ledger.accounts.size {
+      if other != thread {
+        after.ledger.accounts[other] == before.ledger.accounts[other]
+          and if after.has_core(other) { after.due(other) == before.due(other) }
+      }
+    }
+}
 
 // Threads start out blocked.
 pub fn Timeline.new(thread_count: Size) -> Timeline {
+  claim result.clock == 0 and result.ledger.total == 0
+  claim result.ledger.accounts == List.filled(thread_count, delays.Account {})
+
   Timeline {
     ledger: Ledger.new(thread_count),
     busy_until: List.filled(thread_count, 0),
@@ -27,18 +78,57 @@ pub fn Timeline.effective_time(self) -> Int { @clock - @ledger.total }
 // Moves the clock on to when the next thread has finished its routine and then its pause, and
 // returns that thread. It does nothing if none is due before the deadline.
 pub fn Timeline.next_turn(edit self, deadline: Time) -> Int? {
+  claim @ledger.total == old @ledger.total and @clock >= old @clock
+
+  // The clock includes the whole pause, and subtracting the delays takes all of it out again.
+  claim if result is some(thread) {
+    (old self).has_core(thread)
+      and @may_act(thread)
+      and @clock == (old @busy_until)[thread] + (old @ledger).debt(thread)
+      and @now() == (old self).due(thread)
+      and @now() < deadline
+      and others_carry_on(old self, self, thread)
+  }
+
+  // Of the threads that are due in the same cycle, the lowest numbered goes first.
+  claim if result is some(thread) {
+    every other in 0..thread {
+      if @has_core(other) { @due(other) > @now() }
+    }
+  }
+
+  claim if result is none { self == old self and @is_quiet_before(deadline) }
+
   thread = try @agenda.first_before(deadline)
   @clock = @busy_until[thread] + @ledger.pay(thread)
   @busy_until[thread] = @clock
   thread
 }
 
+pub spec fn Timeline.is_quiet_before(self, deadline: Int) -> Bool {
+  every thread in 0..@ledger.accounts.size {
+    if @has_core(thread) { @due(thread) >= deadline }
+  }
+}
+
 // Moves the clock on through a time in which no thread acts.
-pub fn Timeline.skip_to(edit self, deadline: Time) { @clock = deadline + @ledger.total }
+pub fn Timeline.skip_to(edit self, deadline: Time) {
+  proved require @now() <= deadline and @is_quiet_before(deadline)
+  claim @now() == deadline and @ledger == old @ledger and @busy_until == old @busy_until
+
+  @clock = deadline + @ledger.total
+}
 
 // Starts the thread on a routine, and delays the other threads by `delay`. That can't wait until
 // the routine ends, or another thread could get ahead in the meantime.
 pub fn Timeline.work(edit self, thread: Int, cycles: Int, delay: Int) {
+  proved require @may_act(thread) and 0 <= delay <= cycles
+  claim @clock == old @clock and @ledger.total == old @ledger.total + delay
+
+  // In effective time, it's just as if the routine cost `delay` less.
+  claim @has_core(thread) and @due(thread) == (old self).now() + cycles - delay
+  claim others_carry_on(old self, self, thread)
+
   if delay > 0 { @ledger.insert(thread, delay) }
 
   // The thread owes nothing now. A later delay puts off its next step and adds to the total by the
@@ -48,11 +138,21 @@ pub fn Timeline.work(edit self, thread: Int, cycles: Int, delay: Int) {
 }
 
 pub fn Timeline.block(edit self, thread: Int) {
+  proved require @may_act(thread)
+  claim @clock == old @clock and @ledger.total == old @ledger.total
+  claim @is_blocked(thread) and others_carry_on(old self, self, thread)
+
   @agenda.remove(thread)
   @ledger.block(thread)
 }
 
 pub fn Timeline.wake(edit self, thread: Int) {
+  proved require @is_blocked(thread)
+  claim @clock == old @clock and @ledger.total == old @ledger.total
+
+  // It may act at once, however many delays it sat through.
+  claim @may_act(thread) and others_carry_on(old self, self, thread)
+
   @ledger.wake(thread)
   @busy_until[thread] = @clock
   @agenda.schedule(thread, Time(@clock - @ledger.total))
