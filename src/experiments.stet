@@ -60,7 +60,7 @@ pub fn Measurement.throughput(self, min_jobs: Int) -> F64? {
 // speedups.
 pub fn Bench.observe(self, trial: Int, speedup: Speedup?) -> Details {
   // However much delay is inserted, just the length that was asked for is left after subtracting
-  // it.
+  // it. That the clock got there through each thread's work and pauses is Timeline's claim.
   claim if succeeds {
     result.measurement.elapsed - result.measurement.inserted == @length
   }
@@ -69,6 +69,8 @@ pub fn Bench.observe(self, trial: Int, speedup: Speedup?) -> Details {
   var machine = Machine.new(@workload, seed, speedup)
   var warm_up = warm_up_length(@length, seed)
   loop {
+    invariant machine.is_sound()
+
     is_last_round = @is_out_of_patience(machine.reading())
     warming = run_halves(edit machine, warm_up)
     start = machine.reading()
@@ -96,7 +98,8 @@ fn Bench.is_out_of_patience(self, so_far: Reading) -> Bool {
 
 // Returns every queue's traffic in each half of the cycles.
 fn run_halves(edit machine: Machine, cycles: Int) -> List<List<Traffic>> {
-  claim machine.effective_time() == (old machine).effective_time() + cycles
+  proved require machine.is_sound()
+  claim machine.is_sound() and machine.now() == (old machine).now() + cycles
 
   start = machine.effective_time()
   machine.run_until(Time(start + cycles / 2))

@@ -2,7 +2,7 @@
 //
 // A thread keeps its core until it blocks or reaches the end of its steps. Cores, locks and queues
 // serve their waiters in order of arrival, and threads that act in the same cycle go by number.
-part deadlock
+part deadlock, waiting
 
 import random
 import ./agenda { Time }
@@ -23,11 +23,14 @@ pub data Speedup { routine: RoutineId, percent: Percent, method: Method }
 // Threads that wait for the same thing, first come first served.
 type Waiters = Deque<Int>
 
+type Hundredths = Int where 0 <= it < 100
+
 type Thread {
   group: Int,
   first_step: Int,
   next_step: Int,
-  saved_hundredths: Int = 0,  // what's left over from rounding its savings down to whole cycles
+  // what's left over from rounding its savings down to whole cycles
+  saved_hundredths: Hundredths = 0,
   // With a generator for each thread, its calls cost the same however the threads interleave.
   rng: random.Rng,
 }
@@ -72,6 +75,8 @@ pub type Machine {
 }
 
 pub fn Machine.new(workload: Workload, seed: i128, speedup: Speedup? = none) -> Machine {
+  claim result.is_sound()
+
   var threads = List<Thread>(), code = List<Step?>()
   for index, group in workload.groups {
     for _ in 0..group.count {
@@ -96,7 +101,19 @@ pub fn Machine.new(workload: Workload, seed: i128, speedup: Speedup? = none) -> 
     barriers: barriers_of(workload),
   }
 
-  for thread in 0..machine.threads.size { machine.wake(thread) }
+  for thread in 0..machine.threads.size {
+    invariant machine.timeline.ledger.accounts.size == machine.threads.size
+    invariant every other: Int {
+      if thread <= other < machine.threads.size {
+        machine.timeline.is_blocked(other) and machine.surplus(other) == -1
+      } else {
+        machine.surplus(other) == 0
+      }
+    }
+
+    machine.wake(thread)
+  }
+
   machine
 }
 
@@ -113,8 +130,10 @@ fn barriers_of(workload: Workload) -> List<BarrierState> {
 
 pub fn Machine.effective_time(self) -> Int { @timeline.effective_time() }
 
+pub spec fn Machine.now(self) -> Int { @timeline.now() }
+
 pub fn Machine.reading(self) -> Reading {
-  claim result.clock - result.inserted == @effective_time()
+  claim result.clock - result.inserted == @now()
 
   Reading {
     clock: @timeline.clock,
@@ -127,6 +146,8 @@ pub fn Machine.reading(self) -> Reading {
 
 // Returns each queue's traffic since the last call.
 pub fn Machine.take_traffic(edit self) -> List<Traffic> {
+  claim if (old self).is_sound() { @is_sound() }
+
   var taken = List<Traffic>()
   for edit queue in @queues {
     taken.push(replace(edit queue.traffic, Traffic { lowest: queue.items, highest: queue.items }))
@@ -138,16 +159,32 @@ pub fn Machine.take_traffic(edit self) -> List<Traffic> {
 // Runs everything that happens before the effective time reaches the deadline.
 pub fn Machine.run_until(edit self, deadline: Time) {
   require deadline >= @effective_time()
-  claim @effective_time() == deadline
+  proved require @is_sound()
+  claim @is_sound() and @now() == deadline
 
-  while @timeline.next_turn(deadline) is some(thread) { @take_steps(thread) }
+  // It gets there by running the threads, and leaves none with a step that was due earlier.
+  claim @timeline.is_quiet_before(deadline)
+
+  while @timeline.next_turn(deadline) is some(thread) {
+    invariant @is_sound() and @now() <= deadline
+
+    @take_steps(thread)
+  }
+
   @timeline.skip_to(deadline)
 }
 
 // Takes the thread's steps until it starts a routine or gives up its core.
 inline fn Machine.take_steps(edit self, thread: Int) {
+  proved require @is_sound() and @timeline.may_act(thread)
+  claim @is_sound() and is_one_turn(old @timeline, @timeline, thread)
+
   var at = @threads[thread].next_step
   loop {
+    // The thread has paused for all that it owes before each step, and not only its first.
+    invariant @timeline.may_act(thread)
+    invariant @is_sound() and only_wakes(old @timeline, @timeline)
+
     step = @code[at] else {
       at = @threads[thread].first_step
       if @runnable.is_empty() { continue }
@@ -176,6 +213,9 @@ inline fn Machine.take_steps(edit self, thread: Int) {
 }
 
 inline fn Machine.call(edit self, thread: Int, routine: RoutineId) {
+  proved require @is_sound() and @timeline.may_act(thread)
+  claim @is_sound() and is_one_turn(old @timeline, @timeline, thread)
+
   low = @workload.routines[routine].min_cost
   high = @workload.routines[routine].max_cost
   var cost: Int = if low == high { low } else { @threads[thread].rng.between(low, high) }
@@ -203,6 +243,10 @@ fn Thread.saving(edit self, cost: Int, percent: Percent) -> Int {
 
 // This and the other steps that can block return whether the thread may go on.
 fn Machine.acquire(edit self, thread: Int, id: LockId) -> Bool {
+  proved require @is_sound() and @timeline.may_act(thread)
+  claim @is_sound_but_for(thread, if result { 0 } else { 1 })
+    and only_wakes(old @timeline, @timeline)
+
   edit lock = @locks[Int(id)]
   if lock.holder is not none {
     lock.waiters.push_back(thread)
@@ -214,12 +258,19 @@ fn Machine.acquire(edit self, thread: Int, id: LockId) -> Bool {
 }
 
 fn Machine.release(edit self, id: LockId) {
+  proved require @is_sound()
+  claim @is_sound() and only_wakes(old @timeline, @timeline)
+
   edit lock = @locks[Int(id)]
   lock.holder = lock.waiters.pop_front()
   if lock.holder is some(next) { @wake(next) }
 }
 
 fn Machine.push(edit self, thread: Int, id: QueueId) -> Bool {
+  proved require @is_sound() and @timeline.may_act(thread)
+  claim @is_sound_but_for(thread, if result { 0 } else { 1 })
+    and only_wakes(old @timeline, @timeline)
+
   edit queue = @queues[Int(id)]
   queue.traffic.pushes += 1
   if queue.poppers.pop_front() is some(popper) {
@@ -236,6 +287,10 @@ fn Machine.push(edit self, thread: Int, id: QueueId) -> Bool {
 }
 
 fn Machine.pop(edit self, thread: Int, id: QueueId) -> Bool {
+  proved require @is_sound() and @timeline.may_act(thread)
+  claim @is_sound_but_for(thread, if result { 0 } else { 1 })
+    and only_wakes(old @timeline, @timeline)
+
   edit queue = @queues[Int(id)]
   if queue.pushers.pop_front() is some(pusher) {
     @wake(pusher)  // Its item replaces the one that's taken.
@@ -251,23 +306,44 @@ fn Machine.pop(edit self, thread: Int, id: QueueId) -> Bool {
 }
 
 fn Machine.arrive(edit self, thread: Int, id: BarrierId) -> Bool {
+  proved require @is_sound() and @timeline.may_act(thread)
+  claim @is_sound_but_for(thread, if result { 0 } else { 1 })
+    and only_wakes(old @timeline, @timeline)
+
   edit barrier = @barriers[Int(id)]
   if barrier.waiters.size + 1 < barrier.members {
     barrier.waiters.push_back(thread)
     return false
   }
 
-  while @barriers[Int(id)].waiters.pop_front() is some(waiter) { @wake(waiter) }
+  while @barriers[Int(id)].waiters.pop_front() is some(waiter) {
+    invariant @is_sound() and only_wakes(old @timeline, @timeline)
+
+    @wake(waiter)
+  }
+
   true
 }
 
 fn Machine.wake(edit self, thread: Int) {
+  proved require @timeline.is_blocked(thread)
+  claim every other: Int {
+    @surplus(other) == (old self).surplus(other) + if other == thread { 1 } else { 0 }
+  }
+
+  claim only_wakes(old @timeline, @timeline)
+    and timeline.others_carry_on(old @timeline, @timeline, thread)
+
   if @idle_cores == 0 { return @runnable.push_back(thread) }
   @idle_cores -= 1
   @timeline.wake(thread)
 }
 
 fn Machine.leave_core(edit self, thread: Int) {
+  proved require @is_sound_but_for(thread, 1) and @timeline.may_act(thread)
+  claim @is_sound() and is_one_turn(old @timeline, @timeline, thread)
+  claim @timeline.ledger.total == old @timeline.ledger.total
+
   @timeline.block(thread)
   if @runnable.pop_front() is some(next) { @timeline.wake(next) } else { @idle_cores += 1 }
 }

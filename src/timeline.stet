@@ -26,6 +26,14 @@ pub type Timeline {
   claim every thread, end in @busy_until {
     @ledger.accounts[thread].is_blocked or @clock <= end + @ledger.debt(thread)
   }
+  // A thread is never charged for a delay that it sits through, whether then or as it wakes.
+  claim every method {
+    every thread, account in old @ledger.accounts {
+      if account.is_blocked {
+        @ledger.debt(thread) == 0 and @ledger.accounts.get(thread)?.paused == account.paused
+      }
+    }
+  }
 
 pub spec fn Timeline.now(self) -> Int { @clock - @ledger.total }
 

@@ -1,0 +1,62 @@
+// The terms for the machine's claims about threads that wait.
+part of machine
+
+// A thread counts as blocked, and so is charged for no delay, just while it waits for a lock, a
+// queue, a barrier or a core. No thread is lost, or waits in two places.
+pub spec fn Machine.is_sound(self) -> Bool {
+  every thread: Int { @surplus(thread) == 0 }
+}
+
+// The same, except that one thread is in `count` more lines than it should be.
+spec fn Machine.is_sound_but_for(self, thread: Int, count: Int) -> Bool {
+  every other: Int {
+    @surplus(other) == if other == thread { count } else { 0 }
+  }
+}
+
+// How many lines the thread is in, less the one that it should be in if it's blocked.
+spec fn Machine.surplus(self, thread: Int) -> Int {
+  @places(thread) - if @timeline.is_blocked(thread) { 1 } else { 0 }
+}
+
+spec fn Machine.places(self, thread: Int) -> Int {
+  claim result >= 0
+
+  @runnable.items().count_of(thread)
+    + @locks.sum(lock => lock.waiters.items().count_of(thread))
+    + @queues.sum(
+      queue => queue.pushers.items().count_of(thread) + queue.poppers.items().count_of(thread)
+    )
+    + @barriers.sum(barrier => barrier.waiters.items().count_of(thread))
+}
+
+// No time has passed, and all that has changed is that some threads have woken, owing nothing.
+spec fn only_wakes(before: Timeline, after: Timeline) -> Bool {
+  after.clock == before.clock
+    and after.ledger.total == before.ledger.total
+    and after.ledger.accounts.size == before.ledger.accounts.size
+    and every thread in 0..after.ledger.accounts.size {
+      if before.has_core(thread) {
+        after.ledger.accounts[thread] == before.ledger.accounts[thread]
+          and after.due(thread) == before.due(thread)
+      } else {
+        after.is_blocked(thread) or after.may_act(thread)
+      }
+    }
+}
+
+// The thread's steps took no time. Whatever delay it inserted, each other thread is still due when
+// it was in effective time, or is still blocked, or woke and is due in the cycle of those steps.
+spec fn is_one_turn(before: Timeline, after: Timeline, thread: Int) -> Bool {
+  after.clock == before.clock
+    and after.ledger.total >= before.ledger.total
+    and after.ledger.accounts.size == before.ledger.accounts.size
+    and every other in 0..after.ledger.accounts.size {
+      other == thread
+        or if before.has_core(other) {
+          after.has_core(other) and after.due(other) == before.due(other)
+        } else {
+          after.is_blocked(other) or after.due(other) == before.now()
+        }
+    }
+}
