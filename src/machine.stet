@@ -216,6 +216,15 @@ inline fn Machine.call(edit self, thread: Int, routine: RoutineId) {
   proved require @is_sound() and @timeline.may_act(thread)
   claim @is_sound() and is_one_turn(old @timeline, @timeline, thread)
 
+  // By either method, the call ends in the effective cycle that it would with its cost lowered.
+  // What it saves is inserted as a delay if the speedup is virtual, and otherwise nothing is.
+  claim any cost in @workload.routines[routine].min_cost..=@workload.routines[routine].max_cost {
+    saved = (old self).saving_on(thread, routine, cost)
+    @timeline.due(thread) == (old self).now() + cost - saved
+      and @timeline.ledger.total - old @timeline.ledger.total
+        == if @speedup?.method == :virtual { saved } else { 0 }
+  }
+
   low = @workload.routines[routine].min_cost
   high = @workload.routines[routine].max_cost
   var cost: Int = if low == high { low } else { @threads[thread].rng.between(low, high) }
@@ -234,8 +243,18 @@ inline fn Machine.call(edit self, thread: Int, routine: RoutineId) {
   @timeline.work(thread, cost, delay)
 }
 
+spec fn Machine.saving_on(self, thread: Int, routine: RoutineId, cost: Int) -> Int {
+  speedup = @speedup else return 0
+  carried = @threads.get(thread)?.saved_hundredths else 0
+  if speedup.routine == routine { (cost * speedup.percent + carried) / 100 } else { 0 }
+}
+
 // Carries the fraction of a cycle over to the next call, so that a cheap routine gets faster too.
 fn Thread.saving(edit self, cost: Int, percent: Percent) -> Int {
+  claim if cost >= 0 {
+    100 * result + @saved_hundredths == cost * percent + old @saved_hundredths
+  }
+
   hundredths = cost * percent + @saved_hundredths
   @saved_hundredths = hundredths % 100
   hundredths / 100
