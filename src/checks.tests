@@ -70,3 +70,29 @@ test "a prediction from too few jobs is inconclusive, even if the real runs have
   checked = check_of("cores 1; routine a 10; thread t; run a; done", 990)
   expect checked.real?.gain == 1.0 and checked.verdict() == :inconclusive
 }
+
+test "the real runs need enough jobs too" {
+  expect check_of("cores 1; routine a 10; thread t; run a; done", 99).real is none
+  expect check_of("cores 1; routine a 10; thread t; run a; done", 100).real?.gain == 1.0
+}
+
+// Checks a speedup by half, in a program whose queue never gets full.
+fn check_with_queue(make: Int, use: Int, routine: Str) -> Check {
+  workload = samples.parse("""
+    cores 2; routine make {make}; routine use {use}; routine unused 1; queue q 1000000
+    thread producer; run make; push q; done
+    thread consumer; pop q; run use
+    """)
+  bench = Bench { workload, length: 2000, min_jobs: 10, patience: 0 }
+  check(bench, workload.find_routine(routine) else panic("it's declared"), 50)
+}
+
+test "a check is inconclusive, and names the queue, whichever of its runs it filled in" {
+  with_speedup = check_with_queue(30, 20, "make")
+  without_speedup = check_with_queue(20, 30, "use")
+  in_longer_runs = check_with_queue(100, 102, "unused")
+  expect in_longer_runs.predicted is not none
+  for checked in [with_speedup, without_speedup, in_longer_runs] {
+    expect checked.verdict() == :inconclusive and checked.unsettled.size == 1
+  }
+}

@@ -94,6 +94,32 @@ test "past the limit, an experiment names each queue that's still filling, and h
   expect found.jobs == 400 and found.throughput(100) is none
 }
 
+fn gives_up_after(calls: Int, clock: Int, inserted: Int) -> Bool {
+  bench = Bench { workload: samples.parse(steady), length: 1, patience: settling_calls }
+  usage: List<Usage> = [Usage { calls: calls - 1 }, Usage { calls: 1 }]
+  bench.is_out_of_patience(Reading { clock, inserted, jobs: 0, usage, accounts: [] })
+}
+
+// The limits are 5 million calls and 10¹⁴ cycles, and delays don't use up the cycles.
+test gives_up_after {
+  4_999_999, 99_999_999_999_999, 0 => false
+  5_000_000, 9, 0                  => true
+  9, 100_000_000_000_000, 0        => true
+  9, 100_000_000_000_000, 1        => false
+}
+
+test "unsettled queues are listed once each, in the file's order" {
+  workload = samples.generate(0, false)
+  found = [2, 0, 2].map(i => Measurement {
+    jobs: 0,
+    elapsed: 1,
+    inserted: 0,
+    unsettled: [QueueId.at(workload.queues, i)],
+  })
+
+  expect unsettled_in(found).map(queue => Int(queue)) == [0, 2]
+}
+
 test "a queue that only starts to fill once another is full is waited for too" (trial: u8) {
   lines = """
     cores 3; routine make 10; routine use 12; routine store 20; queue first 900; queue second 300

@@ -171,6 +171,22 @@ test "locks that are taken in opposite orders deadlock, even if another thread c
     == "one is stuck at `acquire y`; two is stuck at `acquire x`"
 }
 
+test "a thread that's still running can't free those that wait for a stuck one" {
+  stuck = "routine long 9999; queue q 0; lock l; barrier b; thread one; run a; done"
+  expect deadlock_after_1000_cycles("""
+    {stuck}; acquire l; pop q; release l
+    thread two; run a; acquire l; release l
+    thread late; run long; acquire l; release l
+    """)
+    == "one is stuck at `pop q`; two is stuck at `acquire l`"
+  expect deadlock_after_1000_cycles("""
+    {stuck}; pop q; wait b
+    thread two; run a; wait b
+    thread late; run long; wait b
+    """)
+    == "one is stuck at `pop q`; two is stuck at `wait b`"
+}
+
 test deadlock_after_1000_cycles {
   "queue q 3; thread t 2; run a; push q; done" => "t is stuck at `push q`"
   "queue q 3; thread t; pop q; run a; done"    => "t is stuck at `pop q`"

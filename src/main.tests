@@ -328,6 +328,21 @@ test "a program with no queue has nothing to wait for" with scenarios {
     """
 }
 
+test "a report depends on --seed, which is 1 unless it's given" with scenarios {
+  program = "cores 1\nroutine a 1..99\nthread t\nrun a\ndone\n"
+  command = each("run program", "experiment program a 9", "profile program")
+  usual = output_for(program, "{command} --cycles 9000")
+  expect output_for(program, "{command} --cycles 9000 --seed 1") == usual
+  expect output_for(program, "{command} --cycles 9000 --seed 2") != usual
+}
+
+test "without --cycles, a higher --min-jobs makes experiments longer" with scenarios {
+  with_tool(() => {
+    expect run_command("run alone --min-jobs 6000").stdout
+      .starts_with("20,000 jobs in 200,000 cycles: 100,000 jobs")
+  })
+}
+
 test "a bad file, a bad option and a deadlock are reported" with scenarios {
   with_tool(() => {
     expect run_command("run missing") == refusal(2, "missing: no such file or folder")

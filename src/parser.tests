@@ -61,6 +61,7 @@ test mistake {
   "lock a/b"                               => "1: a name can only have letters, digits, `_`, `.` and `:`"
   "done"                                   => "1: a step has to follow a `thread` line"
   "lock a; thread t; run a"                => "3: no routine named a is declared above"
+  "thread t 0"                             => "1: a number of threads has to be a whole number from 1 to 4,096"
   "thread t; done"                         => "1: t never runs a routine"
   "lock l; thread t; release l"            => "3: this thread doesn't hold l"
   "lock l; thread t; acquire l; acquire l" => "4: this thread already holds l"

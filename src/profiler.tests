@@ -43,6 +43,34 @@ test "a profile's experiments insert a delay for each cycle that the speedup wou
   }
 }
 
+test "each point pools its trials, and pairs each with the baseline that has its random numbers" {
+  workload = samples.parse("""
+    cores 2; routine a 1..99; routine b 1..20; routine c 1..30; queue q 2
+    thread first; run a; run b; push q
+    thread second; pop q; run c; done
+    """)
+  bench = Bench { workload, length: 20_000 }
+  found = profile(bench)
+
+  baselines = List.filled_by(24, trial => bench.measure(trial, none))
+  mean = 1e6 * F64(baselines.sum(each => each.jobs)) / (24.0 * 20_000.0)
+  expect found.baseline is some(rate) and (rate - mean).abs() < 1e-6
+
+  counts = [24, 8, 4]
+  expect found.curves.map(curve => curve.experiments / curve.points.size) == counts
+  for rank, curve in found.curves {
+    for point in curve.points {
+      speedup = Speedup { routine: curve.routine, percent: point.percent, method: :real }
+      trials = List.filled_by(counts[rank], trial => Trial {
+        baseline: baselines[trial],
+        sped_up: bench.measure(trial, speedup),
+      })
+
+      expect point.estimate == estimates.estimate(trials, 100)
+    }
+  }
+}
+
 test "two equal bottlenecks leave no routine worth optimizing alone" {
   found = profile_of(
     """

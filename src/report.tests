@@ -44,6 +44,79 @@ test "every report names the queues that hadn't settled" {
     """
 }
 
+const three_routines = """
+  cores 1; routine a 10; routine b 40; routine c 40
+  thread t; run a; run a; run b; run c; done
+  """
+
+test "the busiest routine has the most cycles, and not the most calls" {
+  bench = Bench { workload: samples.parse(three_routines), length: 10_000 }
+  expect busy_profile(bench, bench.observe(0, none)).ends_with("""
+    routine  calls  cycles   busy
+    b          100   4,000  40.0%
+    c          100   4,000  40.0%
+    a          200   2,000  20.0%
+
+    """)
+}
+
+// Each routine has one point, at 30%. They're ranked in the order a, c, b.
+fn report_of(estimates: [Estimate?; 3]) -> Text {
+  bench = Bench { workload: samples.parse(three_routines), length: 10_000 }
+  curves = List.filled_by(3, rank => Curve {
+    routine: workloads.RoutineId.at(bench.workload.routines, [0, 2, 1][rank]),
+    points: [profiler.Point { percent: 30, estimate: estimates[rank] }],
+    experiments: 4,
+  })
+
+  causal_profile(bench, Profile {
+    baseline: 10_000.0,
+    usage: bench.observe(0, none).usage,
+    curves,
+    experiments: 36,
+    inconclusive: estimates.count(estimate => estimate is none),
+    unsettled: [],
+  })
+}
+
+test "the advice names the routine that clearly helps, even if a noisier one ranks higher" {
+  noisy = Estimate { gain: 0.5, margin: 0.5 }
+  clear = Estimate { gain: 0.2, margin: 0.01 }
+  expect report_of([noisy, clear, clear]).starts_with("Optimize c, which is also the busiest")
+  expect report_of([noisy, noisy, clear]).starts_with("Optimize b, which is also the busiest")
+}
+
+test "every routine is ranked and charted, and an inconclusive point shows no number" {
+  loss = Estimate { gain: -0.25, margin: 0.01 }
+  expect report_of([loss, loss, none]) == """
+    Inconclusive: 1 experiment completed fewer than 100 jobs. Try more --cycles.
+
+    Baseline: 10,000 jobs per million cycles
+    36 experiments of 10,000 cycles each
+
+    routine   busy   gain at 30%  experiments
+    a        20.0%        -25.0%            4
+    c        40.0%        -25.0%            4
+    b        40.0%  inconclusive            4
+
+    a
+    speedup  throughput    gain
+         0%      10,000                ░░░░░░░░░░░░░░░░░░░░░░░░░░░░░░░░░░░░░░░░
+        30%       7,500  -25.0%  ±1.0  ░░░░░░░░░░░░░░░░░░░░░░░░░░░░░░··········
+
+    c
+    speedup  throughput    gain
+         0%      10,000                ░░░░░░░░░░░░░░░░░░░░░░░░░░░░░░░░░░░░░░░░
+        30%       7,500  -25.0%  ±1.0  ░░░░░░░░░░░░░░░░░░░░░░░░░░░░░░··········
+
+    b
+    speedup    throughput  gain
+         0%        10,000          ░░░░░░░░░░░░░░░░░░░░░░░░░░░░░░░░░░░░░░░░
+        30%  inconclusive
+
+    """
+}
+
 // With a top gain of 9, the baseline takes four cells.
 test bar {
   0.0, 9.0    => "░░░░"

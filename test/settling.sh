@@ -56,6 +56,14 @@ expect_text out "Inconclusive: queue lines hadn't settled."
 expect_exit 0 "$PROGRAM" run logger
 expect_text out "inconclusive (queue lines hadn't settled)"
 
+# One queue fills and halves the rate, so this length no longer sees 4,000 jobs. But the other never
+# settles, so the search for a length gives up.
+printf 'cores 3\nroutine a 10\nroutine b 20\nroutine c 40\nqueue q 9000\nqueue r 1000000000\n' > two
+printf 'thread first\nrun a\npush q\ndone\nthread second\npop q\nrun b\npush r\n' >> two
+printf 'thread third\npop r\nrun c\n' >> two
+expect_exit 0 "$PROGRAM" run two
+expect_text out "2,500 jobs in 50,000 cycles: inconclusive (queue r hadn't settled)"
+
 # This one gets full just within the limit, after 4,950,000 calls.
 write_logger 550000
 expect_exit 0 "$PROGRAM" run logger
