@@ -73,9 +73,11 @@ pub fn Agenda.first_before(self, deadline: Time) -> Int? {
     }
   }
 
-  prove every at in 1..@nodes.size { @nodes[1] <= @nodes[at] } by { root_is_least(@nodes, at) }
+  // No entry is below the root's, and the root's is some thread's.
+  prove every at in 1..@nodes.size { @nodes[1] <= @nodes[at] }
   spec leaf = winning_leaf(@nodes, 1)
   prove @nodes[leaf] == @nodes[1]
+
   entry = @nodes[1]
   if entry >> thread_bits < deadline { entry & ((1 << thread_bits) - 1) } else { none }
 }
@@ -92,11 +94,7 @@ inline fn Agenda.set(edit self, thread: Int, entry: Int) {
   while at > 1 {
     invariant 1 <= at < @nodes.size and @nodes[at] == winner and @nodes.size == old @nodes.size
     invariant every node in 1..@nodes.size / 2 { node == at / 2 or holds_winner(@nodes, node) }
-    invariant every leaf in @nodes.size / 2..@nodes.size {
-      @nodes[leaf] == if leaf == @nodes.size / 2 + thread { entry } else { (old @nodes)[leaf] }
-    }
 
-    prove (at ^ 1) == if at % 2 == 0 { at + 1 } else { at - 1 }
     winner = min(winner, @nodes[at ^ 1])
     at >>= 1
     @nodes[at] = winner
@@ -109,18 +107,6 @@ spec fn holds_winner(nodes: [Int], at: Int) -> Bool {
 
 spec fn is_entry_for(entry: Int, thread: Int) -> Bool {
   entry == absent or (0 <= entry < absent - thread_limit + 1 and entry % thread_limit == thread)
-}
-
-proof fn root_is_least(nodes: [Int], at: Int) {
-  require nodes.size % 2 == 0, 1 <= at < nodes.size
-  require every node in 1..nodes.size / 2 { holds_winner(nodes, node) }
-  claim nodes[1] <= nodes[at]
-  decreases at
-
-  if at > 1 {
-    root_is_least(nodes, at / 2)
-    prove holds_winner(nodes, at / 2)
-  }
 }
 
 // Follows a node's entry down to the leaf that it came from.

@@ -69,8 +69,6 @@ pub fn Bench.observe(self, trial: Int, speedup: Speedup?) -> Details {
   var machine = Machine.new(@workload, seed, speedup)
   var warm_up = warm_up_length(@length, seed)
   loop {
-    invariant machine.is_sound()
-
     is_last_round = @is_out_of_patience(machine.reading())
     warming = run_halves(edit machine, warm_up)
     start = machine.reading()

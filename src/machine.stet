@@ -102,7 +102,6 @@ pub fn Machine.new(workload: Workload, seed: i128, speedup: Speedup? = none) -> 
   }
 
   for thread in 0..machine.threads.size {
-    invariant machine.timeline.ledger.accounts.size == machine.threads.size
     invariant every other: Int {
       if thread <= other < machine.threads.size {
         machine.timeline.is_blocked(other) and machine.surplus(other) == -1
@@ -165,12 +164,7 @@ pub fn Machine.run_until(edit self, deadline: Time) {
   // It gets there by running the threads, and leaves none with a step that was due earlier.
   claim @timeline.is_quiet_before(deadline)
 
-  while @timeline.next_turn(deadline) is some(thread) {
-    invariant @is_sound() and @now() <= deadline
-
-    @take_steps(thread)
-  }
-
+  while @timeline.next_turn(deadline) is some(thread) { @take_steps(thread) }
   @timeline.skip_to(deadline)
 }
 
