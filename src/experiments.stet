@@ -124,6 +124,9 @@ pub fn Bench.describe(self, speedup: Speedup) -> Text {
 }
 
 fn difference(start: Reading, end: Reading, take unsettled: List<QueueId>) -> Details {
+  claim result.measurement.elapsed == end.clock - start.clock
+  claim result.measurement.inserted == end.inserted - start.inserted
+
   Details {
     measurement: Measurement {
       jobs: end.jobs - start.jobs,

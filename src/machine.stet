@@ -132,6 +132,7 @@ pub fn Machine.effective_time(self) -> Int { @timeline.effective_time() }
 pub spec fn Machine.now(self) -> Int { @timeline.now() }
 
 pub fn Machine.reading(self) -> Reading {
+  claim result.clock == @timeline.clock and result.inserted == @timeline.ledger.total
   claim result.clock - result.inserted == @now()
 
   Reading {
