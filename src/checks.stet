@@ -49,6 +49,7 @@ fn run_both_ways(bench: Bench, routine: RoutineId, percent: Percent) -> (List<Tr
 }
 
 fn run_trials(bench: Bench, speedup: Speedup, first_trial: Int, count: Size) -> List<Trial> {
+  claim if succeeds { result.size == count }
   claim if succeeds {
     every i, trial in result {
       bench.measure(first_trial + i, speedup) returns trial.sped_up
