@@ -185,6 +185,30 @@ test "run shows the throughput and the busiest routines" with scenarios {
   })
 }
 
+// Three threads back up all the time, in calls that last longer than an experiment.
+const backups = """
+  cores 4
+  routine handle 100
+  routine backup 1000000
+  thread worker
+    run handle
+    done
+  thread archiver 3
+    run backup
+  """
+
+test "a call that outlasts an experiment is only busy for the cycles that were measured"
+    with scenarios {
+  expect output_for(backups, "run program --cycles 900000").ends_with("""
+    routine  calls     cycles   busy
+    backup       3  2,700,000  75.0%
+    handle   9,000    900,000  25.0%
+
+    """)
+  expect output_for(backups, "profile program --cycles 20000")
+    .starts_with("Optimize handle, even though backup is the busiest routine.")
+}
+
 test "experiment shows the subtraction, and each thread's delays" with scenarios {
   with_tool(() => {
     expect run_command("experiment relay carry 50 --cycles 20000") == CommandResult {
