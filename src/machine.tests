@@ -95,7 +95,7 @@ test "the machine agrees with one that goes cycle by cycle, and has no delay cou
     plain.run_until(deadline)
     expect (machine.timeline.clock, machine.timeline.ledger.total, machine.jobs)
       == (plain.clock, plain.inserted, plain.jobs)
-    expect machine.usage.map(usage => usage.cycles) == plain.routine_cycles
+    expect machine.reading().usage.map(usage => usage.cycles) == plain.routine_cycles
     expect machine.take_traffic() == plain.take_traffic()
   }
 }

@@ -13,7 +13,8 @@ type Thread {
   rng: random.Rng,
   at: Int = 0,
   state: State = :needs_core,
-  ticket: Int,  // orders the threads that wait for the same thing
+  ticket: Int,       // orders the threads that wait for the same thing
+  routine: Int = 0,  // the latest that it called
   work_left: Int = 0,
   pause_left: Int = 0,
   full_cost: Int = 0,  // of all its calls of the routine that's sped up
@@ -77,6 +78,7 @@ pub fn PlainMachine.run_until(edit self, deadline: Int) {
     for edit thread in @threads {
       if thread.work_left > 0 {
         thread.work_left -= 1
+        @routine_cycles[thread.routine] += 1
       } else if thread.pause_left > 0 {
         thread.pause_left -= 1
       }
@@ -110,9 +112,9 @@ fn PlainMachine.step(edit self, id: Int) {
       low = @workload.routines[routine].min_cost
       high = @workload.routines[routine].max_cost
       cost = if low == high { low } else { @threads[id].rng.between(low, high) }
+      @threads[id].routine = Int(routine)
       @threads[id].work_left = cost
       if @speedup is some(speedup) and speedup.routine == routine { @speed_up(id, cost, speedup) }
-      @routine_cycles[Int(routine)] += @threads[id].work_left
     }
     :acquire(lock) => {
       if @is_held[Int(lock)] { @enter(id, :blocked(step)) }
