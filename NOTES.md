@@ -29,6 +29,8 @@ None.
   doesn't settle, and the experiments may then be inconclusive.
 - A report names every queue that hadn't settled in any of its experiments, and then doesn't mention
   too few jobs. The cycles that it shows are only those that were measured.
+- A call is counted as it starts, and its cycles as they pass, so a long one can be busy in an
+  experiment that shows no call of it.
 - A profile runs 24 baselines, and tries each routine 4 times at 30%, 60% and 90%. Routines are
   ranked by their average gain at those three. One that might gain 1%, and a tenth of what the best
   does, gets 8 tries at each of 10% to 90%. One that might gain half of the best gets 24.

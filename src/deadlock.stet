@@ -7,8 +7,7 @@ pub fn Machine.deadlock(self) -> Text? {
   var places = Set<Text>()
   for thread in @stuck_threads() {
     group = @workload.groups[@threads[thread].group]
-    step = group.steps[@threads[thread].next_step - @threads[thread].first_step - 1]
-    places.add("{group.name} is stuck at `{@workload.describe(step)}`")
+    places.add("{group.name} is stuck at `{@workload.describe(@latest_step(thread))}`")
   }
 
   if places.is_empty() { none } else { places.keys().join("; ") }

@@ -139,9 +139,26 @@ pub fn Machine.reading(self) -> Reading {
     clock: @timeline.clock,
     inserted: @timeline.ledger.total,
     jobs: @jobs,
-    usage: @usage,
+    usage: @usage_so_far(),
     accounts: List.filled_by(@threads.size, thread => @timeline.ledger.statement(thread)),
   }
+}
+
+// Leaves out the cycles that the calls in progress have yet to run.
+fn Machine.usage_so_far(self) -> List<Usage> {
+  var usage = @usage
+  for thread, end in @timeline.busy_until {
+    if end <= @timeline.clock { continue }
+    :run(routine) = @latest_step(thread) else panic("only a routine takes time")
+    usage[Int(routine)].cycles -= end - @timeline.clock
+  }
+
+  usage
+}
+
+// The step that a thread is busy with, or blocked at.
+fn Machine.latest_step(self, thread: Int) -> Step {
+  @code[@threads[thread].next_step - 1] else panic("the thread has taken a step")
 }
 
 // Returns each queue's traffic since the last call.
