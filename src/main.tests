@@ -330,6 +330,19 @@ test "without --cycles, any pipeline's rate is the one that it can sustain" (
     and (rate / sustained_rate(stages, has_one_core) - 1.0).abs() <= 0.005
 }
 
+// A hundred threads that each finish 64 jobs at a time, so that one call each makes plenty of jobs.
+fn batches(steps: Str) -> Text {
+  "cores 100\nroutine a 1000\nthread t 100\n{steps.replace("batch", "done\n".repeat(64))}\n"
+}
+
+test "without --cycles, a speedup shows in threads that finish their jobs in batches"
+    with scenarios {
+  program = batches(each("run a\nbatch", "batch\nrun a"))
+  expect reported_rate(output_for(program, "run program")) == 6_400_000.0
+  expect reported_rate(output_for(program, "experiment program a 20")) is some(rate)
+    and (rate / 8_000_000.0 - 1.0).abs() <= 0.025
+}
+
 test "with --cycles, the rate is the one in those cycles, even if a queue is filling"
     with scenarios {
   expect output_for(logger(8192), "run program --cycles 5000000") == """
