@@ -276,3 +276,34 @@ test "the length suits the rate that lasts once the queues have settled" {
   expect length_for(backlog(0)) == 100_000
   expect length_for(backlog(20_000)) == 100_000
 }
+
+test "the chosen length shows the true rate, however the work is bunched" (
+  seed: u32,
+  percent: machine.Percent?,
+) {
+  var rng = random.new(seed)
+  threads = rng.between(1, 120)
+  cores = [1, threads][rng.below(2)]
+  cost = 100 * rng.between(1, 30)
+  calls = rng.between(1, 3)
+  jobs = [1, 8, 40][rng.below(3)]
+  var steps: List<Text> = [
+    "run a;".repeat(calls),
+    "done;".repeat(jobs),
+    "wait b;".repeat(rng.below(2)),
+  ]
+  rng.shuffle(edit steps)
+  workload = samples.parse(
+    "cores {cores}; routine a {cost}; barrier b; thread t {threads}; {steps.join("")}"
+  )
+
+  length = choose_length(workload, seed, 100)
+  bench = Bench { workload, length, seed, patience: settling_calls }
+  routine = workloads.RoutineId.at(workload.routines, 0)
+  speedup = percent.map(saved => Speedup { routine, percent: saved, method: :virtual })
+
+  // No core is ever idle. The ends of an experiment may cut off one of its 40 or so batches.
+  exact = 1e8 * F64(cores * jobs) / F64(calls * cost * (100 - (percent else 0)))
+  expect bench.measure(1, speedup).throughput(100) is some(rate)
+    and (rate / exact - 1.0).abs() <= 1.0 / 39.0
+}
