@@ -24,9 +24,9 @@ None.
 - Each experiment starts a fresh machine, and first warms up, unmeasured, for a quarter to a half of
   its length in its first round. Its speedup applies during every warm-up too.
 - Without `--cycles`, the length is the first of 1, 2, 5, 10, 20… that sees 4,000 jobs, 40 jobs for
-  each thread, twice `--min-jobs`, and 100 calls of each routine that's used, both in the first
-  round and once the queues have settled. The search gives up at a million calls, or at a queue that
-  doesn't settle, and the experiments may then be inconclusive.
+  each thread, twice `--min-jobs`, 40 laps of each thread through its steps, and 100 calls of each
+  routine that's used, both in the first round and once the queues have settled. The search gives up
+  at a million calls, or at a queue that doesn't settle, and the experiments may then be inconclusive.
 - A report names every queue that hadn't settled in any of its experiments, and then doesn't mention
   too few jobs. The cycles that it shows are only those that were measured.
 - A call is counted as it starts, and its cycles as they pass, so a long one can be busy in an

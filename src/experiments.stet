@@ -34,7 +34,12 @@ pub data Measurement {
   unsettled: List<QueueId> = [],  // the queues that the experiment gave up waiting for
 }
 
-pub data Details { measurement: Measurement, usage: List<Usage>, accounts: List<Account> }
+pub data Details {
+  measurement: Measurement,
+  usage: List<Usage>,       // for each routine
+  accounts: List<Account>,  // for each thread
+  laps: List<Int>,          // how often each thread got through its steps
+}
 
 pub data Deadlock { message: Text }
 
@@ -144,6 +149,7 @@ fn difference(start: Reading, end: Reading, take unsettled: List<QueueId>) -> De
       paused: end.accounts[i].paused - start.accounts[i].paused,
       sat_through: end.accounts[i].sat_through - start.accounts[i].sat_through,
     }),
+    laps: List.filled_by(end.laps.size, i => end.laps[i] - start.laps[i]),
   }
 }
 
@@ -156,12 +162,13 @@ fn warm_up_length(length: Int, seed: i128) -> Int {
 
 const ample_jobs = 4000
 const ample_jobs_per_thread = 40
+const ample_laps = 40
 const ample_calls_per_routine = 100
 const affordable_calls = 1_000_000
 
-// Tries 1, 2, 5, 10, 20 cycles and so on, until an experiment sees plenty of jobs and plenty of
-// calls of even the rarest routine, or until a longer one would take too long to simulate or to
-// settle.
+// Tries 1, 2, 5, 10, 20 cycles and so on, until an experiment sees plenty of jobs, of laps of even
+// the slowest thread and of calls of even the rarest routine, or until a longer one would take too
+// long to simulate or to settle.
 pub fn choose_length(workload: Workload, seed: Int, min_jobs: Int) -> Int {
   var bench = Bench { workload, length: 1, seed, min_jobs }
   for exponent in 0..length_limit.ilog10() {
@@ -185,6 +192,7 @@ fn Bench.is_long_enough(self) -> Bool {
   called = @workload.called_routines()
   is_ample = pilot.measurement.jobs >= wanted_jobs
     and pilot.measurement.jobs / 2 >= @min_jobs
+    and pilot.laps.all(laps => laps >= ample_laps)
     and called.all(routine => pilot.usage[Int(routine)].calls >= ample_calls_per_routine)
   is_ample
     or pilot.usage.sum(usage => usage.calls) >= affordable_calls

@@ -97,7 +97,7 @@ test "past the limit, an experiment names each queue that's still filling, and h
 fn gives_up_after(calls: Int, clock: Int, inserted: Int) -> Bool {
   bench = Bench { workload: samples.parse(steady), length: 1, patience: settling_calls }
   usage: List<Usage> = [Usage { calls: calls - 1 }, Usage { calls: 1 }]
-  bench.is_out_of_patience(Reading { clock, inserted, jobs: 0, usage, accounts: [] })
+  bench.is_out_of_patience(Reading { clock, inserted, jobs: 0, usage, accounts: [], laps: [] })
 }
 
 // The limits are 5 million calls and 10¹⁴ cycles, and delays don't use up the cycles.
@@ -253,6 +253,12 @@ test "the length sees 4,000 jobs, 40 for each thread, and twice the minimum" {
 
   expect length_for(steady, min_jobs: 2000) == 20_000
   expect length_for(steady, min_jobs: 2001) == 50_000
+}
+
+test "the length sees 40 laps of each thread, however many calls they make between them" {
+  busy = "cores 201; routine a 10; thread t; run a; done"
+  expect length_for("{busy}; routine nap 2500; thread u 200; run nap") == 100_000
+  expect length_for("{busy}; routine nap 2600; thread u 200; run nap") == 200_000
 }
 
 fn length_with_rare_routine(cost: Int) -> Int {

@@ -29,6 +29,7 @@ type Thread {
   group: Int,
   first_step: Int,
   next_step: Int,
+  laps: Int = 0,  // how often it has reached the end of its steps
   // what's left over from rounding its savings down to whole cycles
   saved_hundredths: Hundredths = 0,
   // With a generator for each thread, its calls cost the same however the threads interleave.
@@ -57,6 +58,7 @@ pub data Reading {
   jobs: Int,
   usage: List<Usage>,
   accounts: List<Account>,
+  laps: List<Int>,  // for each thread
 }
 
 pub type Machine {
@@ -141,6 +143,7 @@ pub fn Machine.reading(self) -> Reading {
     jobs: @jobs,
     usage: @usage_so_far(),
     accounts: List.filled_by(@threads.size, thread => @timeline.ledger.statement(thread)),
+    laps: @threads.map(thread => thread.laps),
   }
 }
 
@@ -199,6 +202,7 @@ inline fn Machine.take_steps(edit self, thread: Int) {
 
     step = @code[at] else {
       at = @threads[thread].first_step
+      @threads[thread].laps += 1
       if @runnable.is_empty() { continue }
       @runnable.push_back(thread)
       break

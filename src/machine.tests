@@ -96,6 +96,7 @@ test "the machine agrees with one that goes cycle by cycle, and has no delay cou
     expect (machine.timeline.clock, machine.timeline.ledger.total, machine.jobs)
       == (plain.clock, plain.inserted, plain.jobs)
     expect machine.reading().usage.map(usage => usage.cycles) == plain.routine_cycles
+    expect machine.reading().laps == plain.laps()
     expect machine.take_traffic() == plain.take_traffic()
   }
 }

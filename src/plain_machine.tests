@@ -12,6 +12,7 @@ type Thread {
   steps: List<Step>,
   rng: random.Rng,
   at: Int = 0,
+  laps: Int = 0,
   state: State = :needs_core,
   ticket: Int,       // orders the threads that wait for the same thing
   routine: Int = 0,  // the latest that it called
@@ -95,11 +96,14 @@ pub fn PlainMachine.take_traffic(edit self) -> List<Traffic> {
   })
 }
 
+pub fn PlainMachine.laps(self) -> List<Int> { @threads.map(thread => thread.laps) }
+
 fn Thread.can_act(self) -> Bool { @state == :on_core and @work_left == 0 and @pause_left == 0 }
 
 fn PlainMachine.step(edit self, id: Int) {
   if @threads[id].at == @threads[id].steps.size {
     @threads[id].at = 0
+    @threads[id].laps += 1
     if @first_in(:needs_core) is not none { @enter(id, :needs_core) }
     return
   }
