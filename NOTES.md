@@ -12,7 +12,7 @@ None.
 5. Every routine gets a chart, and the promising ones get more experiments than the rest.
 6. The same file and options always give the same report.
 7. Without `--cycles`, no advice rests on a rate that lasts only until a queue fills or drains, within
-   the limit that README.md gives.
+   the limit that README.md gives, or on one that leaves out what a slow thread does now and then.
 
 ## Other rules that a user would notice
 - Waiting for a core counts as being blocked.
@@ -26,9 +26,11 @@ None.
 - Without `--cycles`, the length is the first of 1, 2, 5, 10, 20… that sees 4,000 jobs, 40 jobs for
   each thread, twice `--min-jobs`, 40 laps of each thread through its steps, and 100 calls of each
   routine that's used, both in the first round and once the queues have settled. The search gives up
-  at a million calls, or at a queue that doesn't settle, and the experiments may then be inconclusive.
-- A report names every queue that hadn't settled in any of its experiments, and then doesn't mention
-  too few jobs. The cycles that it shows are only those that were measured.
+  at a million calls, or at a queue that doesn't settle. An experiment is then inconclusive if it has
+  too few jobs or laps, or such a queue.
+- A report names every queue that hadn't settled in any of its experiments, and every thread that made
+  too few laps in one that had enough jobs, and then doesn't mention too few jobs. The cycles that it
+  shows are only those that were measured.
 - A call is counted as it starts, and its cycles as they pass, so a long one can be busy in an
   experiment that shows no call of it.
 - A profile runs 24 baselines, and tries each routine 4 times at 30%, 60% and 90%. Routines are

@@ -7,7 +7,7 @@ pub fn causal_profile(bench: Bench, profile: Profile) -> Text {
   baseline = if profile.baseline is some(throughput) {
     "{rate(throughput)} {rate_unit}"
   } else {
-    inconclusive(bench, profile.unsettled)
+    inconclusive(bench, profile.doubts)
   }
 
   var text = """
@@ -38,8 +38,8 @@ fn advice(bench: Bench, profile: Profile) -> Text {
       }
     }
     :nothing_helps => "No routine, sped up alone, clearly averages a gain of {signed_percent(profiler.worthwhile_gain)} or more."
-    :inconclusive if not profile.unsettled.is_empty() =>
-      "Inconclusive: {not_settled(bench, profile.unsettled)}."
+    :inconclusive if not profile.doubts.is_empty() =>
+      "Inconclusive: {reasons(bench, profile.doubts)}."
     :inconclusive => "Inconclusive: {counted(profile.inconclusive, "experiment")} completed {too_few(bench)}. Try more --cycles."
   }
 }

@@ -1,9 +1,9 @@
 // Checks a prediction, by really lowering the routine's cycle costs.
 import parallel
 import ./estimates { Estimate, Trial }
-import ./experiments { Bench }
+import ./experiments { Bench, Doubt }
 import ./machine { Percent, Speedup }
-import ./workloads { QueueId, RoutineId }
+import ./workloads { RoutineId }
 
 // With the same random numbers and length, a real speedup gives exactly what a virtual one does,
 // and would check nothing. So the real runs have their own, and are longer.
@@ -12,7 +12,7 @@ pub const real_trials = 8
 pub const length_factor = 10
 
 // A gain is none if it's inconclusive.
-pub data Check { predicted: Estimate?, real: Estimate?, unsettled: List<QueueId> = [] }
+pub data Check { predicted: Estimate?, real: Estimate?, doubts: List<Doubt> = [] }
 
 pub type Verdict = confirmed | refuted | inconclusive
 
@@ -22,7 +22,7 @@ pub fn check(bench: Bench, routine: RoutineId, percent: Percent) -> Check {
   Check {
     predicted: estimates.estimate(predicted, bench.min_jobs),
     real: estimates.estimate(real, bench.min_jobs),
-    unsettled: experiments.unsettled_in(measurements),
+    doubts: experiments.doubts_in(measurements),
   }
 }
 

@@ -93,6 +93,6 @@ test "a check is inconclusive, and names the queue, whichever of its runs it fil
   in_longer_runs = check_with_queue(100, 102, "unused")
   expect in_longer_runs.predicted is not none
   for checked in [with_speedup, without_speedup, in_longer_runs] {
-    expect checked.verdict() == :inconclusive and checked.unsettled.size == 1
+    expect checked.verdict() == :inconclusive and checked.doubts.size == 1
   }
 }

@@ -17,8 +17,8 @@ pub fn estimate(trials: [Trial], min_jobs: Int) -> Estimate? {
   claim (result is none) == trials.any(
     trial => trial.baseline.jobs < min_jobs
       or trial.sped_up.jobs < min_jobs
-      or trial.baseline.unsettled.size > 0
-      or trial.sped_up.unsettled.size > 0
+      or trial.baseline.doubts.size > 0
+      or trial.sped_up.doubts.size > 0
   )
 
   var rates = List<(F64, F64)>()

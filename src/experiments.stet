@@ -5,7 +5,7 @@ import ./agenda { Time }
 import ./delays { Account }
 import ./machine { Machine, Reading, Speedup, Usage }
 import ./settling { Traffic }
-import ./workloads { QueueId, Workload }
+import ./workloads { GroupId, QueueId, Workload }
 
 // Like the limits on a workload, this keeps every clock within 64 bits, even in a check's longer
 // runs.
@@ -16,22 +16,32 @@ pub const length_limit = 1_000_000_000_000
 pub const settling_calls = 5_000_000
 const settling_cycles = 100_000_000_000_000
 
+// With fewer laps of a thread, the trials all see much the same part of what it does, so they can
+// agree on a wrong rate. With 10, each can start anywhere in a lap.
+pub const min_laps = 10
+
 // What all of a command's experiments share.
 pub data Bench {
   workload: Workload,
   length: Int,  // how many effective cycles to measure
   seed: Int = 1,
   min_jobs: Int = 100,  // an experiment that completes fewer is inconclusive
-  // For how many calls to wait for the queues to settle. With none, they aren't looked at.
+  // For how many calls to wait for the queues to settle. With none, an experiment takes
+  // whatever happens in its length, and has no doubts.
   patience: Int? = none,
 } where length >= 1, min_jobs >= 1
+
+// A reason why a rate may not be one that the program sustains.
+pub type Doubt =
+  | unsettled(QueueId)     // the experiment gave up waiting for it
+  | too_few_laps(GroupId)  // one of its threads was too slow for the experiment's length
 
 // What happened after the warm-up.
 pub data Measurement {
   jobs: Int,
-  elapsed: Int,                   // cycles on the clock
-  inserted: Int,                  // how many of those were delays
-  unsettled: List<QueueId> = [],  // the queues that the experiment gave up waiting for
+  elapsed: Int,   // cycles on the clock
+  inserted: Int,  // how many of those were delays
+  doubts: List<Doubt> = [],
 }
 
 pub data Details {
@@ -45,19 +55,22 @@ pub data Deadlock { message: Text }
 
 pub fn Measurement.effective(self) -> Int { @elapsed - @inserted }
 
-// Lists each queue that any of the experiments gave up waiting for, in the file's order.
-pub fn unsettled_in(measurements: [Measurement]) -> List<QueueId> {
-  Set.of(measurements.flat_map(each => each.unsettled)).keys().sorted_by(queue => Int(queue))
+// Lists each doubt that any of the experiments had: queues and then threads, in the file's order.
+pub fn doubts_in(measurements: [Measurement]) -> List<Doubt> {
+  Set.of(measurements.flat_map(each => each.doubts)).keys().sorted_by(doubt => match doubt {
+    :unsettled(queue) => (0, Int(queue))
+    :too_few_laps(group) => (1, Int(group))
+  })
 }
 
 // Returns jobs per million effective cycles, or none if the experiment is inconclusive.
 pub fn Measurement.throughput(self, min_jobs: Int) -> F64? {
-  claim (result is none) == (@jobs < min_jobs or @unsettled.size > 0)
+  claim (result is none) == (@jobs < min_jobs or @doubts.size > 0)
   claim if result is some(rate) {
     identical(rate, 1e6 * F64(@jobs) / F64(@elapsed - @inserted))
   }
 
-  if @jobs < min_jobs or not @unsettled.is_empty() { return none }
+  if @jobs < min_jobs or not @doubts.is_empty() { return none }
   1e6 * F64(@jobs) / F64(@effective())
 }
 
@@ -85,7 +98,9 @@ pub fn Bench.observe(self, trial: Int, speedup: Speedup?) -> Details {
 
     unsettled = @unsettled_queues(warming + measuring)
     if unsettled.is_empty() or is_last_round {
-      return difference(start, machine.reading(), unsettled)
+      var details = difference(start, machine.reading())
+      details.measurement.doubts = unsettled + @slow_threads(details)
+      return details
     }
 
     // Over ever longer rounds, a steady drift stands out from chance.
@@ -113,11 +128,23 @@ fn run_halves(edit machine: Machine, cycles: Int) -> List<List<Traffic>> {
 
 // The stretches have to include the warm-up's, or a queue that got full partway through the
 // measurement would pass, and so would another queue that this had only just set moving.
-fn Bench.unsettled_queues(self, stretches: [List<Traffic>]) -> List<QueueId> {
+fn Bench.unsettled_queues(self, stretches: [List<Traffic>]) -> List<Doubt> {
   if @patience is none { return [] }
   List
     .filled_by(@workload.queues.size, i => QueueId.at(@workload.queues, i))
     .filter(queue => not settling.has_settled(stretches.map(traffic => traffic[Int(queue)])))
+    .map(queue => Doubt.unsettled(queue))
+}
+
+// Too few jobs are reason enough, and are left to speak for themselves.
+fn Bench.slow_threads(self, details: Details) -> List<Doubt> {
+  if @patience is none or details.measurement.jobs < @min_jobs { return [] }
+  var slow = Set<GroupId>()
+  for thread, group in @workload.thread_groups() {
+    if details.laps[thread] < min_laps { slow.add(group) }
+  }
+
+  slow.filter(group => not @workload.keeps_to_itself(group)).map(group => Doubt.too_few_laps(group))
 }
 
 pub fn Bench.measure(self, trial: Int, speedup: Speedup?) -> Measurement {
@@ -128,7 +155,7 @@ pub fn Bench.describe(self, speedup: Speedup) -> Text {
   "{@workload.routines[speedup.routine].name} sped up by {speedup.percent}%"
 }
 
-fn difference(start: Reading, end: Reading, take unsettled: List<QueueId>) -> Details {
+fn difference(start: Reading, end: Reading) -> Details {
   claim result.measurement.elapsed == end.clock - start.clock
   claim result.measurement.inserted == end.inserted - start.inserted
 
@@ -137,7 +164,6 @@ fn difference(start: Reading, end: Reading, take unsettled: List<QueueId>) -> De
       jobs: end.jobs - start.jobs,
       elapsed: end.clock - start.clock,
       inserted: end.inserted - start.inserted,
-      unsettled,
     },
     usage: List.filled_by(end.usage.size, i => Usage {
       calls: end.usage[i].calls - start.usage[i].calls,
@@ -196,5 +222,5 @@ fn Bench.is_long_enough(self) -> Bool {
     and called.all(routine => pilot.usage[Int(routine)].calls >= ample_calls_per_routine)
   is_ample
     or pilot.usage.sum(usage => usage.calls) >= affordable_calls
-    or not pilot.measurement.unsettled.is_empty()
+    or pilot.measurement.doubts.any(doubt => doubt is :unsettled(_))
 }

@@ -68,6 +68,13 @@ fn measure_patiently(lines: Str, trial: Int, patience: Int = 9000) -> Measuremen
   Bench { workload: samples.parse(lines), length: 4000, patience }.measure(trial, none)
 }
 
+fn label(doubt: Doubt) -> Text {
+  match doubt {
+    :unsettled(queue) => "queue {Int(queue)}"
+    :too_few_laps(group) => "thread {Int(group)}"
+  }
+}
+
 type Capacity = Int where 0 <= it <= 3000
 
 test "a queue that fills within the limit is waited for, whenever in a round it gets full" (
@@ -90,7 +97,7 @@ test "past the limit, an experiment names each queue that's still filling, and h
     0,
     patience: each(0, 9000),
   )
-  expect found.unsettled.map(queue => Int(queue)) == [1, 2]
+  expect found.doubts.map(doubt => label(doubt)) == ["queue 1", "queue 2"]
   expect found.jobs == 400 and found.throughput(100) is none
 }
 
@@ -108,16 +115,20 @@ test gives_up_after {
   9, 100_000_000_000_000, 1        => false
 }
 
-test "unsettled queues are listed once each, in the file's order" {
-  workload = samples.generate(0, false)
+test "doubts are listed once each, with queues first, in the file's order" {
+  workload = samples.parse("{backlog(1)}; queue r 1; queue s 1")
   found = [2, 0, 2].map(i => Measurement {
     jobs: 0,
     elapsed: 1,
     inserted: 0,
-    unsettled: [QueueId.at(workload.queues, i)],
+    doubts: [
+      :too_few_laps(GroupId.at(workload.groups, i / 2)),
+      :unsettled(QueueId.at(workload.queues, i)),
+    ],
   })
 
-  expect unsettled_in(found).map(queue => Int(queue)) == [0, 2]
+  expect doubts_in(found).map(doubt => label(doubt))
+    == ["queue 0", "queue 2", "thread 0", "thread 1"]
 }
 
 test "a queue that only starts to fill once another is full is waited for too" (trial: u8) {
@@ -158,7 +169,7 @@ test "a queue between evenly matched threads settles, though it never fills" (tr
     thread producer; run a; push q; done
     thread consumer; pop q; run a
     """
-  expect measure_patiently(lines, trial, patience: 200_000).unsettled.is_empty()
+  expect measure_patiently(lines, trial, patience: 200_000).doubts.is_empty()
 }
 
 test "waiting finds a deadlock that only comes once a queue is full" {
@@ -173,29 +184,43 @@ fn measure_plainly(bench: Bench, patience: Int, speedup: Speedup?) -> Measuremen
   loop {
     calls_before = machine.calls
     stretches = [warm_up / 2, warm_up, warm_up + bench.length / 2, warm_up + bench.length]
-    var traffic = List<List<Traffic>>(), warm = (0, 0, 0)
+    var traffic = List<List<Traffic>>(), warm = (0, 0, 0), warm_laps = List<Int>()
     for i, end in stretches {
       machine.run_until(start + end)
       traffic.push(machine.take_traffic())
-      if i == 1 { warm = (machine.jobs, machine.clock, machine.inserted) }
+      if i == 1 {
+        warm = (machine.jobs, machine.clock, machine.inserted)
+        warm_laps = machine.laps()
+      }
     }
 
-    var unsettled = List<QueueId>()
+    var doubts = List<Doubt>()
     for queue in 0..bench.workload.queues.size {
       pushes = traffic.sum(stretch => stretch[queue].pushes)
       lows = traffic.map(stretch => stretch[queue].lowest).sorted()
       highs = traffic.map(stretch => stretch[queue].highest).sorted()
       if 500 * min(lows[3] - lows[0], highs[3] - highs[0]) > pushes {
-        unsettled.push(QueueId.at(bench.workload.queues, queue))
+        doubts.push(:unsettled(QueueId.at(bench.workload.queues, queue)))
       }
     }
 
-    if unsettled.is_empty() or calls_before >= patience {
+    if doubts.is_empty() or calls_before >= patience {
+      // Every thread of a generated program has a `done`, or uses a queue.
+      var first = 0
+      for i, group in bench.workload.groups {
+        is_slow = group.count.any_below(n => machine.laps()[first + n] - warm_laps[first + n] < 10)
+        if is_slow and machine.jobs - warm.0 >= bench.min_jobs {
+          doubts.push(:too_few_laps(GroupId.at(bench.workload.groups, i)))
+        }
+
+        first += group.count
+      }
+
       return Measurement {
         jobs: machine.jobs - warm.0,
         elapsed: machine.clock - warm.1,
         inserted: machine.inserted - warm.2,
-        unsettled,
+        doubts,
       }
     }
 
@@ -214,7 +239,7 @@ test "an experiment reports the round that README.md says it does" (
   speedup = percent.map(saved => Speedup { routine, percent: saved, method: :virtual })
 
   patience = rng.between(1, 150)
-  bench = Bench { workload, length: rng.between(50, 300), seed, patience }
+  bench = Bench { workload, length: rng.between(50, 300), seed, min_jobs: 5, patience }
   expect bench.measure(0, speedup) == measure_plainly(bench, patience, speedup)
 }
 
@@ -225,7 +250,28 @@ test "a queue that swings between the same levels has settled in the first round
     thread t; push q; run a; push q; run a; push q; run a; pop q; run a; pop q; run a; pop q; run a
     done
     """
-  expect measure_patiently(lines, trial, patience: 0).unsettled.is_empty()
+  expect measure_patiently(lines, trial, patience: 0).doubts.is_empty()
+}
+
+// Two workers do 400 jobs each, beside a thread with these steps.
+fn doubts_beside(steps: Str, cores: Int, cost: Int) -> List<Text> {
+  measure_patiently(
+    """
+      cores {cores}; routine a 10; routine slow {cost}; lock l
+      thread worker 2; run a; done
+      thread other; {steps}
+      """,
+    0,
+  ).doubts.map(doubt => label(doubt))
+}
+
+test "a thread needs 10 laps, unless it can't affect the jobs" {
+  steps = each("run slow; done", "acquire l; run slow; release l")
+  expect doubts_beside(steps, 3, 400) == []
+  expect doubts_beside(steps, 3, 445) == ["thread 1"]
+
+  expect doubts_beside("run slow", 3, 9999) == []
+  expect doubts_beside("run slow", 2, 9999) == ["thread 1"]
 }
 
 fn length_for(lines: Str, min_jobs: Int = 100) -> Int {

@@ -2,9 +2,9 @@
 // routines that might still be among the best.
 import parallel
 import ./estimates { Estimate, Trial }
-import ./experiments { Bench, Details, Measurement }
+import ./experiments { Bench, Details, Doubt, Measurement }
 import ./machine { Percent, Speedup, Usage }
-import ./workloads { QueueId, RoutineId }
+import ./workloads { RoutineId }
 
 // A round tries each multiple of `step` percent, until it has `trials` for each. To take part, a
 // routine needs a chance of gaining `share_of_best` of what the best one surely does.
@@ -29,8 +29,8 @@ pub data Profile {
   usage: List<Usage>,   // in a run with no speedup
   curves: List<Curve>,  // the best first
   experiments: Int,
-  inconclusive: Int,         // how many of the experiments were
-  unsettled: List<QueueId>,  // the queues that made any of them so
+  inconclusive: Int,    // how many of the experiments were
+  doubts: List<Doubt>,  // what made any of them so, besides too few jobs
 }
 
 pub type Advice = optimize(Curve) | nothing_helps | inconclusive
@@ -71,7 +71,7 @@ pub fn profile(bench: Bench) -> Profile {
       .sorted_by(curve => curve.rank_key()),
     experiments: measurements.size,
     inconclusive: measurements.count(each => each.throughput(bench.min_jobs) is none),
-    unsettled: experiments.unsettled_in(measurements),
+    doubts: experiments.doubts_in(measurements),
   }
 }
 

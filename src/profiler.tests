@@ -112,7 +112,7 @@ test "a queue that only fails to settle under a speedup still rules out any advi
   found = profile(Bench { workload, length: 4000, patience: 1000 })
   expect found.baseline == 50_000.0
   expect found.curves[1].points.map(point => point.estimate is none) == [false, true, true]
-  expect found.inconclusive == 8 and found.unsettled.size == 1 and found.advice() == :inconclusive
+  expect found.inconclusive == 8 and found.doubts.size == 1 and found.advice() == :inconclusive
 }
 
 type Length = Int where 1 <= it <= 600
@@ -187,14 +187,7 @@ test "a routine that pays off early outranks one that's better at 90%" {
 
 fn advice_for(estimates: [(F64, F64)]) -> Text {
   curves = flat_curves(estimates)
-  found = Profile {
-    baseline: 1.0,
-    usage: [],
-    curves,
-    experiments: 0,
-    inconclusive: 0,
-    unsettled: [],
-  }
+  found = Profile { baseline: 1.0, usage: [], curves, experiments: 0, inconclusive: 0, doubts: [] }
 
   match found.advice() {
     :optimize(curve) => "optimize {Int(curve.routine)}"

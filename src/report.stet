@@ -4,10 +4,9 @@ part chart
 import unicode
 import ./checks { Check }
 import ./estimates { Estimate }
-import ./experiments { Bench, Details, Measurement }
+import ./experiments { Bench, Details, Doubt, Measurement }
 import ./machine { Speedup, Usage }
 import ./profiler { Curve, Profile }
-import ./workloads { QueueId }
 
 // An ordinary profile, with the busiest routine first.
 pub fn busy_profile(bench: Bench, details: Details) -> Text {
@@ -61,12 +60,12 @@ pub fn check(bench: Bench, speedup: Speedup, checked: Check) -> Text {
   rows: List<List<Text>> = [
     [
       "predicted",
-      gain_or_label(bench, checked.predicted, checked.unsettled),
+      gain_or_label(bench, checked.predicted, checked.doubts),
       "{checks.predicted_trials} runs of {counted(bench.length, "cycle")}, delaying the other threads",
     ],
     [
       "real",
-      gain_or_label(bench, checked.real, checked.unsettled),
+      gain_or_label(bench, checked.real, checked.doubts),
       "{checks.real_trials} runs of {counted(real_length, "cycle")}, with its costs lowered",
     ],
   ]
@@ -74,8 +73,8 @@ pub fn check(bench: Bench, speedup: Speedup, checked: Check) -> Text {
   conclusion = match checked.verdict() {
     :confirmed => "Confirmed: they agree, within their margins of error."
     :refuted => "Refuted: they differ by more than their margins of error. Try more --cycles."
-    :inconclusive if not checked.unsettled.is_empty() =>
-      "Inconclusive: {not_settled(bench, checked.unsettled)}."
+    :inconclusive if not checked.doubts.is_empty() =>
+      "Inconclusive: {reasons(bench, checked.doubts)}."
     :inconclusive => "Inconclusive: too few jobs were completed. Try more --cycles."
   }
 
@@ -91,28 +90,48 @@ pub fn check(bench: Bench, speedup: Speedup, checked: Check) -> Text {
 fn outcome(bench: Bench, measurement: Measurement) -> Text {
   conclusion = match measurement.throughput(bench.min_jobs) {
     some(throughput) => "{rate(throughput)} {rate_unit}"
-    none if measurement.unsettled.is_empty() => "inconclusive ({too_few(bench)})"
-    none => "inconclusive ({not_settled(bench, measurement.unsettled)})"
+    none if measurement.doubts.is_empty() => "inconclusive ({too_few(bench)})"
+    none => "inconclusive ({reasons(bench, measurement.doubts)})"
   }
 
   "{counted(measurement.jobs, "job")} in {counted(measurement.effective(), "cycle")}: {conclusion}"
 }
 
-// Labels one figure in a report of many experiments. If any of them had an unsettled queue, that
+// Labels one figure in a report of many experiments. If any of them had a doubt, that
 // may or may not be why, so the reason is left to the report's conclusion.
-fn inconclusive(bench: Bench, unsettled: [QueueId]) -> Text {
-  if unsettled.is_empty() { "inconclusive ({too_few(bench)})" } else { "inconclusive" }
+fn inconclusive(bench: Bench, doubts: [Doubt]) -> Text {
+  if doubts.is_empty() { "inconclusive ({too_few(bench)})" } else { "inconclusive" }
 }
 
-fn not_settled(bench: Bench, queues: [QueueId]) -> Text {
-  names = queues.map(queue => bench.workload.queues[queue].name).join(", ")
-  "{if queues.size == 1 { "queue" } else { "queues" }} {names} hadn't settled"
+fn reasons(bench: Bench, doubts: [Doubt]) -> Text {
+  var queues = List<Text>(), threads = List<Text>()
+  for doubt in doubts {
+    match doubt {
+      :unsettled(queue) => queues.push(bench.workload.queues[queue].name)
+      :too_few_laps(group) => threads.push(bench.workload.groups[group].name)
+    }
+  }
+
+  var parts = List<Text>()
+  if not queues.is_empty() { parts.push("{listed("queue", queues)} hadn't settled") }
+  if not threads.is_empty() {
+    steps = if threads.size == 1 { "its steps" } else { "their steps" }
+    parts.push(
+      "{listed("thread", threads)} went through {steps} fewer than {experiments.min_laps} times"
+    )
+  }
+
+  parts.join(", and ")
+}
+
+fn listed(noun: Str, names: [Text]) -> Text {
+  "{noun}{if names.size == 1 { "" } else { "s" }} {names.join(", ")}"
 }
 
 fn too_few(bench: Bench) -> Text { "fewer than {counted(bench.min_jobs, "job")}" }
 
-fn gain_or_label(bench: Bench, estimate: Estimate?, unsettled: [QueueId]) -> Text {
-  found = estimate else return inconclusive(bench, unsettled)
+fn gain_or_label(bench: Bench, estimate: Estimate?, doubts: [Doubt]) -> Text {
+  found = estimate else return inconclusive(bench, doubts)
   "{signed_percent(found.gain)} {margin(found)}"
 }
 

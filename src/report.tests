@@ -44,6 +44,19 @@ test "every report names the queues that hadn't settled" {
     """
 }
 
+test "a report names the threads that made too few laps, after any queues" {
+  workload = samples.parse("""
+    cores 4; routine make 10; routine use 500; queue q 1000000; lock l
+    thread producer; run make; push q; done
+    thread consumer 2; pop q; run use
+    thread janitor; acquire l; run use; release l
+    """)
+  bench = Bench { workload, length: 2000, patience: 0 }
+  expect outcome(bench, bench.measure(0, none)).ends_with(
+    "(queue q hadn't settled, and threads consumer, janitor went through their steps fewer than 10 times)"
+  )
+}
+
 const three_routines = """
   cores 1; routine a 10; routine b 40; routine c 40
   thread t; run a; run a; run b; run c; done
@@ -75,7 +88,7 @@ fn report_of(estimates: [Estimate?; 3]) -> Text {
     curves,
     experiments: 36,
     inconclusive: estimates.count(estimate => estimate is none),
-    unsettled: [],
+    doubts: [],
   })
 }
 

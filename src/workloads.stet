@@ -10,6 +10,7 @@ pub type RoutineId = index of Workload.routines
 pub type LockId = index of Workload.locks
 pub type QueueId = index of Workload.queues
 pub type BarrierId = index of Workload.barriers
+pub type GroupId = index of Workload.groups
 
 // Each call costs a number of cycles that's drawn evenly from this range.
 pub data Routine { name: Text, min_cost: Cost, max_cost: Cost } where min_cost <= max_cost
@@ -46,6 +47,15 @@ pub fn Workload.thread_names(self) -> List<Text> {
   } else {
     "{group.name} {i + 1}"
   }))
+}
+
+pub fn Workload.thread_groups(self) -> List<GroupId> {
+  List.filled_by(@groups.size, i => List.filled(@groups[i].count, GroupId.at(@groups, i))).join([])
+}
+
+// Its threads do no jobs and share nothing, not even a core, so they can't affect the throughput.
+pub fn Workload.keeps_to_itself(self, group: GroupId) -> Bool {
+  @groups[group].steps.all(step => step is :run(_)) and @thread_count() <= @cores
 }
 
 pub fn Workload.find_routine(self, name: Str) -> RoutineId? {
