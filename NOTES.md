@@ -24,10 +24,10 @@ None.
 - Each experiment starts a fresh machine, and first warms up, unmeasured, for a quarter to a half of
   its length in its first round. Its speedup applies during every warm-up too.
 - Without `--cycles`, the length is the first of 1, 2, 5, 10, 20… that sees 4,000 jobs, 40 jobs for
-  each thread, twice `--min-jobs`, 40 laps of each thread through its steps, and 100 calls of each
-  routine that's used, both in the first round and once the queues have settled. The search gives up
-  at a million calls, or at a queue that doesn't settle. An experiment is then inconclusive if it has
-  too few jobs or laps, or such a queue.
+  each thread, twice `--min-jobs`, 100 calls of each routine that's used, and 40 laps through its
+  steps by each thread that could affect the jobs, both in the first round and once the queues have
+  settled. The search gives up at a million calls, or at a queue that doesn't settle. An experiment
+  is then inconclusive if it has too few jobs or laps, or such a queue.
 - A report names every queue that hadn't settled in any of its experiments, and every thread that made
   too few laps in one that had enough jobs, and then doesn't mention too few jobs. The cycles that it
   shows are only those that were measured.

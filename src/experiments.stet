@@ -139,12 +139,18 @@ fn Bench.unsettled_queues(self, stretches: [List<Traffic>]) -> List<Doubt> {
 // Too few jobs are reason enough, and are left to speak for themselves.
 fn Bench.slow_threads(self, details: Details) -> List<Doubt> {
   if @patience is none or details.measurement.jobs < @min_jobs { return [] }
-  var slow = Set<GroupId>()
+  @groups_short_of(min_laps, details).map(group => Doubt.too_few_laps(group))
+}
+
+// Returns the groups that could affect the throughput, and have a thread with fewer laps than this.
+fn Bench.groups_short_of(self, laps: Int, details: Details) -> List<GroupId> {
+  influential = @workload.influential_groups()
+  var short = Set<GroupId>()
   for thread, group in @workload.thread_groups() {
-    if details.laps[thread] < min_laps { slow.add(group) }
+    if details.laps[thread] < laps and influential.has(group) { short.add(group) }
   }
 
-  slow.filter(group => not @workload.keeps_to_itself(group)).map(group => Doubt.too_few_laps(group))
+  short.keys()
 }
 
 pub fn Bench.measure(self, trial: Int, speedup: Speedup?) -> Measurement {
@@ -218,7 +224,7 @@ fn Bench.is_long_enough(self) -> Bool {
   called = @workload.called_routines()
   is_ample = pilot.measurement.jobs >= wanted_jobs
     and pilot.measurement.jobs / 2 >= @min_jobs
-    and pilot.laps.all(laps => laps >= ample_laps)
+    and @groups_short_of(ample_laps, pilot).is_empty()
     and called.all(routine => pilot.usage[Int(routine)].calls >= ample_calls_per_routine)
   is_ample
     or pilot.usage.sum(usage => usage.calls) >= affordable_calls

@@ -257,8 +257,8 @@ test "a queue that swings between the same levels has settled in the first round
 fn doubts_beside(steps: Str, cores: Int, cost: Int) -> List<Text> {
   measure_patiently(
     """
-      cores {cores}; routine a 10; routine slow {cost}; lock l
-      thread worker 2; run a; done
+      cores {cores}; routine a 10; routine slow {cost}; lock l; lock own
+      thread worker 2; run a; acquire l; release l; done
       thread other; {steps}
       """,
     0,
@@ -266,11 +266,11 @@ fn doubts_beside(steps: Str, cores: Int, cost: Int) -> List<Text> {
 }
 
 test "a thread needs 10 laps, unless it can't affect the jobs" {
-  steps = each("run slow; done", "acquire l; run slow; release l")
+  steps = each("run slow; done", "acquire l; release l; run slow")
   expect doubts_beside(steps, 3, 400) == []
   expect doubts_beside(steps, 3, 445) == ["thread 1"]
 
-  expect doubts_beside("run slow", 3, 9999) == []
+  expect doubts_beside(each("run slow", "acquire own; run slow; release own"), 3, 9999) == []
   expect doubts_beside("run slow", 2, 9999) == ["thread 1"]
 }
 
@@ -303,8 +303,11 @@ test "the length sees 4,000 jobs, 40 for each thread, and twice the minimum" {
 
 test "the length sees 40 laps of each thread, however many calls they make between them" {
   busy = "cores 201; routine a 10; thread t; run a; done"
-  expect length_for("{busy}; routine nap 2500; thread u 200; run nap") == 100_000
-  expect length_for("{busy}; routine nap 2600; thread u 200; run nap") == 200_000
+  expect length_for("{busy}; routine nap 2500; thread u 200; run nap; done") == 100_000
+  expect length_for("{busy}; routine nap 2600; thread u 200; run nap; done") == 200_000
+
+  // These can't affect the jobs, so they don't hold up the search.
+  expect length_for("{busy}; routine nap 2600; thread u 200; run nap") == 100_000
 }
 
 fn length_with_rare_routine(cost: Int) -> Int {

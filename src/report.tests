@@ -46,10 +46,10 @@ test "every report names the queues that hadn't settled" {
 
 test "a report names the threads that made too few laps, after any queues" {
   workload = samples.parse("""
-    cores 4; routine make 10; routine use 500; queue q 1000000; lock l
+    cores 4; routine make 10; routine use 500; queue q 1000000
     thread producer; run make; push q; done
     thread consumer 2; pop q; run use
-    thread janitor; acquire l; run use; release l
+    thread janitor; run use; push q
     """)
   bench = Bench { workload, length: 2000, patience: 0 }
   expect outcome(bench, bench.measure(0, none)).ends_with(

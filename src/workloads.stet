@@ -53,9 +53,39 @@ pub fn Workload.thread_groups(self) -> List<GroupId> {
   List.filled_by(@groups.size, i => List.filled(@groups[i].count, GroupId.at(@groups, i))).join([])
 }
 
-// Its threads do no jobs and share nothing, not even a core, so they can't affect the throughput.
-pub fn Workload.keeps_to_itself(self, group: GroupId) -> Bool {
-  @groups[group].steps.all(step => step is :run(_)) and @thread_count() <= @cores
+// Returns the groups that could affect the throughput: those that do jobs, and those that share
+// anything with such a group, directly or through others.
+pub fn Workload.influential_groups(self) -> Set<GroupId> {
+  if @thread_count() > @cores { return Set.of(@thread_groups()) }
+
+  var users = Map<Step, List<GroupId>>()
+  for i, group in @groups {
+    for step in group.steps.filter_map(step => resource_of(step)) {
+      users.get_or_insert(step, []).push(GroupId.at(@groups, i))
+    }
+  }
+
+  var found = Set<GroupId>()
+  var reached: List<Step> = [:done]
+  while reached.pop() is some(resource) {
+    for group in users.swap_remove(resource) else [] {
+      if found.has(group) { continue }
+      found.add(group)
+      reached.extend(@groups[group].steps.filter_map(step => resource_of(step)))
+    }
+  }
+
+  found
+}
+
+// One step stands for all that use the same lock, queue or barrier, or the count of jobs.
+fn resource_of(step: Step) -> Step? {
+  match step {
+    :run(_) => none
+    :acquire(lock) | :release(lock) => :acquire(lock)
+    :push(queue) | :pop(queue) => :push(queue)
+    :wait(_) | :done => step
+  }
 }
 
 pub fn Workload.find_routine(self, name: Str) -> RoutineId? {
