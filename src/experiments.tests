@@ -310,6 +310,14 @@ test "the length sees 40 laps of each thread, however many calls they make betwe
   expect length_for("{busy}; routine nap 2600; thread u 200; run nap") == 100_000
 }
 
+test "the search for a length draws the random numbers that the experiments will" {
+  // On average, 2,000,000 cycles are just enough for 4,000 jobs.
+  workload = samples.parse("cores 1; routine a 1..999; thread t; run a; done")
+  seed = each(1..=6)
+  jobs = Bench { workload, length: 2_000_000, seed }.measure(0, none).jobs
+  expect choose_length(workload, seed, 100) == if jobs >= 4000 { 2_000_000 } else { 5_000_000 }
+}
+
 fn length_with_rare_routine(cost: Int) -> Int {
   length_for(
     "cores 2; routine a 10; routine rare {cost}; thread t; run a; done; thread u; run rare"
