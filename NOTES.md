@@ -1,7 +1,25 @@
 # Notes
 
 ## Open questions about the spec
-None.
+1. **Should an experiment also wait for threads to fall into step?** It only waits for queues. With
+   fixed costs that nearly match, threads can drift for thousands of laps and then lock into another
+   rate, and a profile doesn't warn of it. With a line break for each `;`, this program sustains 842
+   jobs per million cycles, and loses 10.2% with `a` sped up by 30%. A profile says 757 and +0.1%, and
+   `check` refutes that. Of 2,500 programs like it, 4 were off by over 1%, and this was the worst.
+   Comparing with a longer run would catch some, and slow every profile.
+
+       cores 4; lock l; routine a 1701; routine b 500; routine c 1801
+       thread t 3; run a; acquire l; run b; release l; done
+       thread u 4; run c
+2. **Should `--cycles` warn of a filling queue or a slow thread?** Its answers are meant to stay as
+   they are, so it doesn't. But reports say "Try more --cycles", and that turns both tests off.
+3. **Is a million calls the right place to stop looking for a length?** A thread that's too slow for
+   that makes a profile inconclusive, even if it turns out to matter little. A higher limit would
+   answer more programs, more slowly. At this one, `check` at 99% can already take over a minute.
+4. **Should margins allow for a whole batch of jobs being cut off?** They allow for one job. For 128
+   threads in step, the margins from 4 trials held the true gain 87% of the time, and missed by up to
+   1.7 points. Those from 24 trials held it 97% of the time. Allowing for a batch would widen margins,
+   and hide small gains.
 
 ## Rules that must always hold
 1. Inserted delays are subtracted exactly from the measured time.
