@@ -1,0 +1,101 @@
+#!/bin/sh
+# Tests that the built program, $PROGRAM, warns when --cycles shows a rate that may not last.
+set -eu
+. "$(dirname "$0")/helpers"
+
+# Checks that the warning is all that's on standard error.
+expect_warning() {
+  echo "whatif: warning: $1, so these rates may not last" | diff - err
+}
+
+# The workers could do 1,000 jobs per million cycles, but the logger can only keep up with 800.
+printf 'cores 8\nroutine handle 4000\nroutine write_log 1250\nqueue lines 8192\n' > logger
+printf 'thread worker 4\nrun handle\npush lines\ndone\n' >> logger
+printf 'thread logger\npop lines\nrun write_log\n' >> logger
+
+expect_exit 0 "$PROGRAM" run logger --cycles 2000000
+expect_warning "queue lines hadn't settled"
+diff - out <<END
+2,000 jobs in 2,000,000 cycles: 1,000 jobs per million cycles
+
+routine    calls     cycles   busy
+handle     2,000  8,000,000  80.0%
+write_log  1,600  2,000,000  20.0%
+END
+
+expect_exit 0 "$PROGRAM" profile logger --cycles 500000
+expect_warning "queue lines hadn't settled"
+expect_text out 'Optimize handle, which is also the busiest routine.'
+
+expect_exit 0 "$PROGRAM" check logger handle 10 --cycles 500000
+expect_warning "queue lines hadn't settled"
+diff - out <<END
+Throughput with handle sped up by 10%
+
+predicted  +11.1% ±0.6  24 runs of 500,000 cycles, delaying the other threads
+real       +11.1% ±0.1  8 runs of 5,000,000 cycles, with its costs lowered
+
+Confirmed: they agree, within their margins of error.
+END
+
+# This queue only fills with the speedup.
+printf 'cores 8\nroutine h 4000\nroutine w 500\nqueue q 1000000000\n' > roomy
+printf 'thread front 4\nrun h\npush q\nthread back\npop q\nrun w\ndone\n' >> roomy
+expect_exit 0 "$PROGRAM" experiment roomy h 60 --cycles 5000000
+expect_warning "queue q hadn't settled"
+diff - out <<END
+Experiment: h sped up by 60%
+
+cycles on the clock   35,000,000
+less inserted delays  30,000,000
+effective cycles       5,000,000
+
+10,000 jobs in 5,000,000 cycles: 2,000 jobs per million cycles
+
+thread    inserted  paused for  sat through blocked
+front 1  7,500,000  22,500,000                    0
+front 2  7,500,000  22,500,000                    0
+front 3  7,500,000  22,500,000                    0
+front 4  7,500,000  22,500,000                    0
+back             0  30,000,000                    0
+END
+
+# The janitor holds the lock for three quarters of the time, once it has woken.
+printf 'cores 2\nroutine work 1000\nroutine sleep 300000000\nroutine sweep 900000000\n' > janitor
+printf 'lock heap\nthread worker\nacquire heap\nrun work\nrelease heap\ndone\n' >> janitor
+printf 'thread janitor\nrun sleep\nacquire heap\nrun sweep\nrelease heap\n' >> janitor
+
+expect_exit 0 "$PROGRAM" run janitor --cycles 10000000
+expect_warning 'thread janitor went through its steps fewer than 10 times'
+diff - out <<END
+10,000 jobs in 10,000,000 cycles: 1,000 jobs per million cycles
+
+routine   calls      cycles   busy
+work     10,000  10,000,000  50.0%
+sleep         0  10,000,000  50.0%
+sweep         0           0   0.0%
+END
+
+expect_exit 0 "$PROGRAM" run janitor --cycles 24000000000
+diff /dev/null err
+diff - out <<END
+6,000,000 jobs in 24,000,000,000 cycles: 250.0 jobs per million cycles
+
+routine      calls          cycles   busy
+sweep           20  18,000,000,000  60.0%
+work     6,000,000   6,000,000,000  20.0%
+sleep           20   5,999,980,000  20.0%
+END
+
+cp logger both
+printf 'routine tick 1000000000\nthread reporter\nrun tick\npush lines\n' >> both
+expect_exit 0 "$PROGRAM" run both --cycles 2000000
+expect_warning "queue lines hadn't settled, and thread reporter went through its steps fewer than 10 times"
+diff - out <<END
+2,000 jobs in 2,000,000 cycles: 1,000 jobs per million cycles
+
+routine    calls     cycles   busy
+handle     2,000  8,000,000  66.7%
+write_log  1,600  2,000,000  16.7%
+tick           0  2,000,000  16.7%
+END
