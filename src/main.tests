@@ -1,6 +1,9 @@
 // These tests run the real main, with its files simulated.
 import random
 import server/scenarios { CommandResult, run_command, start_command }
+import ./experiments { Doubt }
+import ./samples
+import ./workloads { GroupId, QueueId, RoutineId }
 
 // The workers could do a job every 100 cycles, but the saver takes 200.
 const pipeline = """
@@ -95,16 +98,17 @@ fn with_tool(scene: fn()) {
 }
 
 // Runs a command line that calls the program's file `program`.
-fn output_for(program: Str, command: Str) -> Text {
-  var output = ""
+fn result_for(program: Str, command: Str) -> CommandResult {
+  var ran = CommandResult {}
   files: List<(Str, [u8])> = [("program", program)]
-  scenarios.run(main, autostart: false, files: files, () => {
-    ran = run_command(command)
-    expect ran.exit_code == 0 and ran.stderr == ""
-    output = ran.stdout
-  })
+  scenarios.run(main, autostart: false, files: files, () => { ran = run_command(command) })
+  ran
+}
 
-  output
+fn output_for(program: Str, command: Str) -> Text {
+  ran = result_for(program, command)
+  expect ran.exit_code == 0 and ran.stderr == ""
+  ran.stdout
 }
 
 fn refusal(exit_code: Int, message: Str) -> CommandResult {
@@ -353,6 +357,111 @@ test "with --cycles, the rate is the one in those cycles, even if a queue is fil
     write_log  4,000   5,000,000  20.0%
 
     """
+}
+
+// Each of these lists the doubts that a command's experiments have on the given bench.
+fn doubts_of_check(bench: Bench, virtual: Speedup) -> List<Doubt> {
+  longer = Bench { ..bench, length: 10 * bench.length }
+  real = Speedup { ..virtual, method: :real }
+  var doubts = List<Doubt>()
+  for trial in 0..24 {
+    doubts += bench.measure(trial, none).doubts + bench.measure(trial, virtual).doubts
+  }
+
+  for trial in 24..32 {
+    doubts += longer.measure(trial, none).doubts + longer.measure(trial, real).doubts
+  }
+
+  doubts
+}
+
+// Its ranking says how many experiments each routine got.
+fn doubts_of_profile(bench: Bench, output: Str) -> List<Doubt> {
+  var doubts = List<Doubt>()
+  for trial in 0..24 { doubts += bench.measure(trial, none).doubts }
+  for i, routine in bench.workload.routines {
+    row = output.lines().first_where(line => line.starts_with("{routine.name} "))
+    count = row?.words().last()?.to_int() else panic("every routine is ranked")
+    points = if count == 12 { 3 } else { 9 }
+    for point in 1..=points {
+      speedup = Speedup {
+        routine: RoutineId.at(bench.workload.routines, i),
+        percent: Percent(90 * point / points),
+        method: :virtual,
+      }
+
+      for trial in 0..count / points { doubts += bench.measure(trial, speedup).doubts }
+    }
+  }
+
+  doubts
+}
+
+fn expected_warning(workload: workloads.Workload, doubts: [Doubt]) -> Text {
+  var queues = List<Text>(), threads = List<Text>(), parts = List<Text>()
+  for i, queue in workload.queues {
+    if doubts.has(:unsettled(QueueId.at(workload.queues, i))) { queues.push(queue.name) }
+  }
+
+  for i, group in workload.groups {
+    if doubts.has(:too_few_laps(GroupId.at(workload.groups, i))) { threads.push(group.name) }
+  }
+
+  match queues {
+    [] => {}
+    [name] => parts.push("queue {name} hadn't settled")
+    else => parts.push("queues {queues.join(", ")} hadn't settled")
+  }
+
+  match threads {
+    [] => {}
+    [name] => parts.push("thread {name} went through its steps fewer than 10 times")
+    else => parts.push("threads {threads.join(", ")} went through their steps fewer than 10 times")
+  }
+
+  if parts.is_empty() { return "" }
+  "whatif: warning: {parts.join(", and ")}, so these rates may not last\n"
+}
+
+test "with --cycles, any command warns of just what would make its experiments inconclusive" (
+  seed: u32,
+) with scenarios {
+  var rng = random.new(seed)
+  var stages = List<Stage>()
+  for _ in 0..rng.between(1, 3) {
+    stages.push(Stage { threads: rng.between(1, 2), cost: 20 * rng.between(1, 6) })
+  }
+
+  // The last thread makes about 10 laps, and may affect the jobs by doing some or by taking a core.
+  length = rng.between(200, 2000)
+  nap = length * rng.between(4, 12) / 100
+  program = pipeline_of(stages, [2, 12][rng.below(2)], edit rng)
+    + "routine nap {nap / 2}..{nap * 3 / 2}\nthread napper\nrun nap\n{"done".repeat(rng.below(2))}"
+
+  // With no patience, an experiment has the same one round, and is inconclusive if that fails.
+  workload = samples.parse(program)
+  bench = Bench { workload, length, seed, min_jobs: rng.between(1, 20), patience: 0 }
+  routine = RoutineId.at(workload.routines, rng.below(workload.routines.size))
+  speedup = Speedup { routine, percent: Percent(rng.between(1, 90)), method: :virtual }
+
+  command = ["run", "experiment", "check", "profile"][rng.below(4)]
+  var line = "{command} --cycles {length} --seed {seed} --min-jobs {bench.min_jobs} program"
+  if command is "experiment" | "check" {
+    line += " {workload.routines[routine].name} {speedup.percent}"
+  }
+
+  ran = result_for(program, line)
+  expect ran.stderr == expected_warning(workload, match command {
+    "run" => bench.measure(0, none).doubts
+    "experiment" => bench.measure(0, speedup).doubts
+    "check" => doubts_of_check(bench, speedup)
+    else => doubts_of_profile(bench, ran.stdout)
+  })
+
+  // The report and the exit code take no notice.
+  expect not ran.stdout.contains("settled") and not ran.stdout.contains("went through")
+  expect ran.exit_code
+    == if command == "check" and not ran.stdout.contains("Confirmed") { 1 } else { 0 }
 }
 
 test "a program with no queue has nothing to wait for" with scenarios {
