@@ -11,12 +11,10 @@
        cores 4; lock l; routine a 1701; routine b 500; routine c 1801
        thread t 3; run a; acquire l; run b; release l; done
        thread u 4; run c
-2. **Should `--cycles` warn of a filling queue or a slow thread?** Its answers are meant to stay as
-   they are, so it doesn't. But reports say "Try more --cycles", and that turns both tests off.
-3. **Is a million calls the right place to stop looking for a length?** A thread that's too slow for
+2. **Is a million calls the right place to stop looking for a length?** A thread that's too slow for
    that makes a profile inconclusive, even if it turns out to matter little. A higher limit would
    answer more programs, more slowly. At this one, `check` at 99% can already take over a minute.
-4. **Should margins allow for a whole batch of jobs being cut off?** They allow for one job. For 128
+3. **Should margins allow for a whole batch of jobs being cut off?** They allow for one job. For 128
    threads in step, the margins from 4 trials held the true gain 87% of the time, and missed by up to
    1.7 points. Those from 24 trials held it 97% of the time. Allowing for a batch would widen margins,
    and hide small gains.
@@ -31,6 +29,9 @@
 6. The same file and options always give the same report.
 7. Without `--cycles`, no advice rests on a rate that lasts only until a queue fills or drains, within
    the limit that README.md gives, or on one that leaves out what a slow thread does now and then.
+8. With `--cycles`, there's a warning exactly when an experiment had an unsettled queue or too slow a
+   thread, and it names every one. A command that exits with 2, 3 or 4 gives none.
+9. A warning never changes a report or an exit code.
 
 ## Other rules that a user would notice
 - Waiting for a core counts as being blocked.

@@ -12,7 +12,12 @@ pub const real_trials = 8
 pub const length_factor = 10
 
 // A gain is none if it's inconclusive.
-pub data Check { predicted: Estimate?, real: Estimate?, doubts: List<Doubt> = [] }
+pub data Check {
+  predicted: Estimate?,
+  real: Estimate?,
+  doubts: List<Doubt> = [],
+  warnings: List<Doubt> = [],
+}
 
 pub type Verdict = confirmed | refuted | inconclusive
 
@@ -23,6 +28,7 @@ pub fn check(bench: Bench, routine: RoutineId, percent: Percent) -> Check {
     predicted: estimates.estimate(predicted, bench.min_jobs),
     real: estimates.estimate(real, bench.min_jobs),
     doubts: experiments.doubts_in(measurements),
+    warnings: experiments.warnings_in(measurements),
   }
 }
 

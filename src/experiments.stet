@@ -27,21 +27,22 @@ pub data Bench {
   seed: Int = 1,
   min_jobs: Int = 100,  // an experiment that completes fewer is inconclusive
   // For how many calls to wait for the queues to settle. With none, an experiment takes
-  // whatever happens in its length, and has no doubts.
+  // whatever happens in its length, and its doubts are only warnings.
   patience: Int? = none,
 } where length >= 1, min_jobs >= 1
 
 // A reason why a rate may not be one that the program sustains.
 pub type Doubt =
-  | unsettled(QueueId)     // the experiment gave up waiting for it
+  | unsettled(QueueId)     // it was still filling or draining in the experiment's last round
   | too_few_laps(GroupId)  // one of its threads was too slow for the experiment's length
 
 // What happened after the warm-up.
 pub data Measurement {
   jobs: Int,
-  elapsed: Int,   // cycles on the clock
-  inserted: Int,  // how many of those were delays
-  doubts: List<Doubt> = [],
+  elapsed: Int,                // cycles on the clock
+  inserted: Int,               // how many of those were delays
+  doubts: List<Doubt> = [],    // any of these makes the experiment inconclusive
+  warnings: List<Doubt> = [],  // these don't
 }
 
 pub data Details {
@@ -55,9 +56,17 @@ pub data Deadlock { message: Text }
 
 pub fn Measurement.effective(self) -> Int { @elapsed - @inserted }
 
-// Lists each doubt that any of the experiments had: queues and then threads, in the file's order.
 pub fn doubts_in(measurements: [Measurement]) -> List<Doubt> {
-  Set.of(measurements.flat_map(each => each.doubts)).keys().sorted_by(doubt => match doubt {
+  once_each(measurements.flat_map(each => each.doubts))
+}
+
+pub fn warnings_in(measurements: [Measurement]) -> List<Doubt> {
+  once_each(measurements.flat_map(each => each.warnings))
+}
+
+// Lists queues and then threads, in the file's order.
+fn once_each(doubts: [Doubt]) -> List<Doubt> {
+  Set.of(doubts).keys().sorted_by(doubt => match doubt {
     :unsettled(queue) => (0, Int(queue))
     :too_few_laps(group) => (1, Int(group))
   })
@@ -99,7 +108,13 @@ pub fn Bench.observe(self, trial: Int, speedup: Speedup?) -> Details {
     unsettled = @unsettled_queues(warming + measuring)
     if unsettled.is_empty() or is_last_round {
       var details = difference(start, machine.reading())
-      details.measurement.doubts = unsettled + @slow_threads(details)
+      found = unsettled + @slow_threads(details)
+      if @patience is none {
+        details.measurement.warnings = found
+      } else {
+        details.measurement.doubts = found
+      }
+
       return details
     }
 
@@ -129,7 +144,6 @@ fn run_halves(edit machine: Machine, cycles: Int) -> List<List<Traffic>> {
 // The stretches have to include the warm-up's, or a queue that got full partway through the
 // measurement would pass, and so would another queue that this had only just set moving.
 fn Bench.unsettled_queues(self, stretches: [List<Traffic>]) -> List<Doubt> {
-  if @patience is none { return [] }
   List
     .filled_by(@workload.queues.size, i => QueueId.at(@workload.queues, i))
     .filter(queue => not settling.has_settled(stretches.map(traffic => traffic[Int(queue)])))
@@ -138,7 +152,7 @@ fn Bench.unsettled_queues(self, stretches: [List<Traffic>]) -> List<Doubt> {
 
 // Too few jobs are reason enough, and are left to speak for themselves.
 fn Bench.slow_threads(self, details: Details) -> List<Doubt> {
-  if @patience is none or details.measurement.jobs < @min_jobs { return [] }
+  if details.measurement.jobs < @min_jobs { return [] }
   @groups_short_of(min_laps, details).map(group => Doubt.too_few_laps(group))
 }
 

@@ -178,7 +178,7 @@ test "waiting finds a deadlock that only comes once a queue is full" {
 }
 
 // Follows the rule in README.md, on the plain machine. It shares only the first warm-up's length.
-fn measure_plainly(bench: Bench, patience: Int, speedup: Speedup?) -> Measurement {
+fn measure_plainly(bench: Bench, speedup: Speedup?) -> Measurement {
   var machine = PlainMachine.new(bench.workload, bench.seed << 32, speedup)
   var start = 0, warm_up = warm_up_length(bench.length, bench.seed << 32)
   loop {
@@ -204,7 +204,7 @@ fn measure_plainly(bench: Bench, patience: Int, speedup: Speedup?) -> Measuremen
       }
     }
 
-    if doubts.is_empty() or calls_before >= patience {
+    if doubts.is_empty() or calls_before >= (bench.patience else 0) {
       // Every thread of a generated program has a `done`, or uses a queue.
       var first = 0
       for i, group in bench.workload.groups {
@@ -220,7 +220,8 @@ fn measure_plainly(bench: Bench, patience: Int, speedup: Speedup?) -> Measuremen
         jobs: machine.jobs - warm.0,
         elapsed: machine.clock - warm.1,
         inserted: machine.inserted - warm.2,
-        doubts,
+        doubts: if bench.patience is none { [] } else { doubts },
+        warnings: if bench.patience is none { doubts } else { [] },
       }
     }
 
@@ -240,7 +241,10 @@ test "an experiment reports the round that README.md says it does" (
 
   patience = rng.between(1, 150)
   bench = Bench { workload, length: rng.between(50, 300), seed, min_jobs: 5, patience }
-  expect bench.measure(0, speedup) == measure_plainly(bench, patience, speedup)
+  expect bench.measure(0, speedup) == measure_plainly(bench, speedup)
+
+  with_cycles = Bench { ..bench, patience: none }
+  expect with_cycles.measure(0, speedup) == measure_plainly(with_cycles, speedup)
 }
 
 test "a queue that swings between the same levels has settled in the first round" (trial: u8) {

@@ -40,6 +40,8 @@ table Exit    | code: u8 {
   output_lost | 4
 }
 
+data Answer { output: Text, warning: Text?, exit: Exit = :success }
+
 fn load(file: cli.File, options: Options) -> Bench {
   text = io.read_text(file.path()) catch e { fail BadInput { message: e.unquoted().text() } }
   workload = parser.parse(text) catch e {
@@ -58,27 +60,42 @@ fn virtual_speedup(bench: Bench, name: Str, percent: Percent) -> Speedup {
   Speedup { routine, percent, method: :virtual }
 }
 
-fn carry_out(options: Options) -> (Text, Exit) {
+fn carry_out(options: Options) -> Answer {
   match options.command {
     :profile(file) => {
       bench = load(file, options)
-      (report.causal_profile(bench, profiler.profile(bench)), :success)
+      profile = profiler.profile(bench)
+      Answer {
+        output: report.causal_profile(bench, profile),
+        warning: report.warning(bench, profile.warnings),
+      }
     }
     :run(file) => {
       bench = load(file, options)
-      (report.busy_profile(bench, bench.observe(0, none)), :success)
+      details = bench.observe(0, none)
+      Answer {
+        output: report.busy_profile(bench, details),
+        warning: report.warning(bench, details.measurement.warnings),
+      }
     }
     :experiment(file, routine, percent) => {
       bench = load(file, options)
       speedup = virtual_speedup(bench, routine, percent)
-      (report.experiment(bench, speedup, bench.observe(0, speedup)), :success)
+      details = bench.observe(0, speedup)
+      Answer {
+        output: report.experiment(bench, speedup, details),
+        warning: report.warning(bench, details.measurement.warnings),
+      }
     }
     :check(file, routine, percent) => {
       bench = load(file, options)
       speedup = virtual_speedup(bench, routine, percent)
       checked = checks.check(bench, speedup.routine, percent)
-      exit: Exit = if checked.verdict() == :confirmed { :success } else { :unconfirmed }
-      (report.check(bench, speedup, checked), exit)
+      Answer {
+        output: report.check(bench, speedup, checked),
+        warning: report.warning(bench, checked.warnings),
+        exit: if checked.verdict() == :confirmed { :success } else { :unconfirmed },
+      }
     }
   }
 }
@@ -89,16 +106,17 @@ fn complain(exit: Exit, message: Str) -> u8 {
 
 fn main() -> u8 {
   options = cli.read<Options>("whatif") catch e { return cli.report(e) }
-  (output, exit) = carry_out(options) catch e {
+  answer = carry_out(options) catch e {
     return match e {
       BadInput(bad) => complain(:bad_input, bad.message)
       Deadlock(deadlock) => complain(:deadlock, deadlock.message)
     }
   }
 
-  io.with_stdout(add => add(output)) catch e {
+  io.with_stdout(add => add(answer.output)) catch e {
     return complain(:output_lost, "the output is incomplete: {e.text()}")
   }
 
-  exit.code
+  if answer.warning is some(warning) { io.print_error("whatif: {warning}") }
+  answer.exit.code
 }

@@ -349,14 +349,17 @@ test "without --cycles, a speedup shows in threads that finish their jobs in bat
 
 test "with --cycles, the rate is the one in those cycles, even if a queue is filling"
     with scenarios {
-  expect output_for(logger(8192), "run program --cycles 5000000") == """
-    5,000 jobs in 5,000,000 cycles: 1,000 jobs per million cycles
+  expect result_for(logger(8192), "run program --cycles 5000000") == CommandResult {
+    stdout: """
+      5,000 jobs in 5,000,000 cycles: 1,000 jobs per million cycles
 
-    routine    calls      cycles   busy
-    handle     5,000  20,000,000  80.0%
-    write_log  4,000   5,000,000  20.0%
+      routine    calls      cycles   busy
+      handle     5,000  20,000,000  80.0%
+      write_log  4,000   5,000,000  20.0%
 
-    """
+      """,
+    stderr: "whatif: warning: queue lines hadn't settled, so these rates may not last\n",
+  }
 }
 
 // Each of these lists the doubts that a command's experiments have on the given bench.

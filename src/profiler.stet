@@ -31,6 +31,7 @@ pub data Profile {
   experiments: Int,
   inconclusive: Int,    // how many of the experiments were
   doubts: List<Doubt>,  // what made any of them so, besides too few jobs
+  warnings: List<Doubt> = [],
 }
 
 pub type Advice = optimize(Curve) | nothing_helps | inconclusive
@@ -72,6 +73,7 @@ pub fn profile(bench: Bench) -> Profile {
     experiments: measurements.size,
     inconclusive: measurements.count(each => each.throughput(bench.min_jobs) is none),
     doubts: experiments.doubts_in(measurements),
+    warnings: experiments.warnings_in(measurements),
   }
 }
 

@@ -87,6 +87,12 @@ pub fn check(bench: Bench, speedup: Speedup, checked: Check) -> Text {
     """
 }
 
+// It's kept apart from the report. There's none if there's nothing to warn of.
+pub fn warning(bench: Bench, warnings: [Doubt]) -> Text? {
+  if warnings.is_empty() { return none }
+  "warning: {reasons(bench, warnings)}, so these rates may not last"
+}
+
 fn outcome(bench: Bench, measurement: Measurement) -> Text {
   conclusion = match measurement.throughput(bench.min_jobs) {
     some(throughput) => "{rate(throughput)} {rate_unit}"

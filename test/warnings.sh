@@ -99,3 +99,21 @@ handle     2,000  8,000,000  66.7%
 write_log  1,600  2,000,000  16.7%
 tick           0  2,000,000  16.7%
 END
+
+# The warning follows the report, and losing it doesn't change the exit code.
+cat out err > expected
+"$PROGRAM" run both --cycles 2000000 2>&1 | diff expected -
+if [ -w /dev/full ]; then
+  expect_exit 0 sh -c '"$0" run both --cycles 2000000 2> /dev/full' "$PROGRAM"
+
+  expect_exit 4 sh -c '"$0" run both --cycles 2000000 > /dev/full' "$PROGRAM"
+  if grep warning err; then exit 1; fi
+fi
+
+# However long the line gets, it names every queue.
+printf 'cores 2\nroutine a 10\nthread t\nrun a\ndone\n' > many
+for i in $(seq 5000); do printf 'queue q%s 9999\npush q%s\n' "$i" "$i"; done >> many
+printf 'thread u\nrun a\nrun a\n' >> many
+for i in $(seq 5000); do printf 'pop q%s\n' "$i"; done >> many
+expect_exit 0 "$PROGRAM" run many --cycles 1000
+expect_warning "queues q$(seq -s ', q' 5000) hadn't settled"
