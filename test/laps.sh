@@ -18,10 +18,10 @@ expect_exit 0 "$PROGRAM" experiment janitor compact 50
 expect_text out "inconclusive ($reason)"
 
 expect_exit 0 "$PROGRAM" profile janitor
-expect_text out "Inconclusive: $reason."
+expect_text out "Inconclusive: $reason. Try more --cycles."
 
 expect_exit 1 "$PROGRAM" check janitor compact 50
-expect_text out "Inconclusive: $reason."
+expect_text out "Inconclusive: $reason. Try more --cycles."
 
 expect_exit 0 "$PROGRAM" run janitor --cycles 12000000000
 expect_text out '2,500 jobs per million cycles'

@@ -65,6 +65,17 @@ printf 'cores 2\nroutine work 1000\nroutine sleep 300000000\nroutine sweep 90000
 printf 'lock heap\nthread worker\nacquire heap\nrun work\nrelease heap\ndone\n' >> janitor
 printf 'thread janitor\nrun sleep\nacquire heap\nrun sweep\nrelease heap\n' >> janitor
 
+expect_exit 1 "$PROGRAM" check janitor work 50
+diff /dev/null err
+diff - out <<END
+Throughput with work sped up by 50%
+
+predicted  inconclusive  24 runs of 5,000,000,000 cycles, delaying the other threads
+real       +100.0% ±0.1  8 runs of 50,000,000,000 cycles, with its costs lowered
+
+Inconclusive: thread janitor went through its steps fewer than 10 times. Try more --cycles.
+END
+
 expect_exit 0 "$PROGRAM" run janitor --cycles 10000000
 expect_warning 'thread janitor went through its steps fewer than 10 times'
 diff - out <<END
