@@ -1,5 +1,5 @@
 import ./samples
-import ./workloads
+import ./workloads { GroupId, QueueId, RoutineId }
 
 test rate {
   0.0       => "0"
@@ -24,7 +24,7 @@ test "every report names the queues that hadn't settled" {
     thread saver; pop r; run store
     """)
   bench = Bench { workload, length: 2000, patience: 0 }
-  routine = workloads.RoutineId.at(workload.routines, 0)
+  routine = RoutineId.at(workload.routines, 0)
   speedup = Speedup { routine, percent: 50, method: :virtual }
 
   expect busy_profile(bench, bench.observe(0, none))
@@ -57,6 +57,27 @@ test "a report names the threads that made too few laps, after any queues" {
   )
 }
 
+test "an inconclusive profile or check suggests more cycles, unless it names a queue" {
+  workload = samples.parse("""
+    cores 2; routine a 10; queue q 1; queue r 1
+    thread t; run a; push q; push r; done
+    thread u; run a; pop q; pop r
+    """)
+  bench = Bench { workload, length: 1 }
+  queues = List.filled_by(each(0..=2), i => Doubt.unsettled(QueueId.at(workload.queues, i)))
+  threads = List.filled_by(each(0..=2), i => Doubt.too_few_laps(GroupId.at(workload.groups, i)))
+  doubts = queues + threads
+
+  speedup = Speedup { routine: RoutineId.at(workload.routines, 0), percent: 50, method: :virtual }
+  for text in [
+    causal_profile(bench, Profile { ..profiler.profile(bench), doubts }),
+    check(bench, speedup, Check { predicted: none, real: none, doubts }),
+  ] {
+    expect text.lines().first_where(line => line.starts_with("Inconclusive: ")) is some(line)
+      and line.ends_with(". Try more --cycles.") == queues.is_empty()
+  }
+}
+
 const three_routines = """
   cores 1; routine a 10; routine b 40; routine c 40
   thread t; run a; run a; run b; run c; done
@@ -77,7 +98,7 @@ test "the busiest routine has the most cycles, and not the most calls" {
 fn report_of(estimates: [Estimate?; 3]) -> Text {
   bench = Bench { workload: samples.parse(three_routines), length: 10_000 }
   curves = List.filled_by(3, rank => Curve {
-    routine: workloads.RoutineId.at(bench.workload.routines, [0, 2, 1][rank]),
+    routine: RoutineId.at(bench.workload.routines, [0, 2, 1][rank]),
     points: [profiler.Point { percent: 30, estimate: estimates[rank] }],
     experiments: 4,
   })
