@@ -38,8 +38,7 @@ fn advice(bench: Bench, profile: Profile) -> Text {
       }
     }
     :nothing_helps => "No routine, sped up alone, clearly averages a gain of {signed_percent(profiler.worthwhile_gain)} or more."
-    :inconclusive if not profile.doubts.is_empty() =>
-      "Inconclusive: {reasons(bench, profile.doubts)}."
+    :inconclusive if not profile.doubts.is_empty() => doubtful_conclusion(bench, profile.doubts)
     :inconclusive => "Inconclusive: {counted(profile.inconclusive, "experiment")} completed {too_few(bench)}. Try more --cycles."
   }
 }

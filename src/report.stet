@@ -73,8 +73,7 @@ pub fn check(bench: Bench, speedup: Speedup, checked: Check) -> Text {
   conclusion = match checked.verdict() {
     :confirmed => "Confirmed: they agree, within their margins of error."
     :refuted => "Refuted: they differ by more than their margins of error. Try more --cycles."
-    :inconclusive if not checked.doubts.is_empty() =>
-      "Inconclusive: {reasons(bench, checked.doubts)}."
+    :inconclusive if not checked.doubts.is_empty() => doubtful_conclusion(bench, checked.doubts)
     :inconclusive => "Inconclusive: too few jobs were completed. Try more --cycles."
   }
 
@@ -107,6 +106,12 @@ fn outcome(bench: Bench, measurement: Measurement) -> Text {
 // may or may not be why, so the reason is left to the report's conclusion.
 fn inconclusive(bench: Bench, doubts: [Doubt]) -> Text {
   if doubts.is_empty() { "inconclusive ({too_few(bench)})" } else { "inconclusive" }
+}
+
+// Longer experiments answer for a slow thread, but a queue has already been waited for.
+fn doubtful_conclusion(bench: Bench, doubts: [Doubt]) -> Text {
+  hint = if doubts.any(doubt => doubt is :unsettled(_)) { "" } else { " Try more --cycles." }
+  "Inconclusive: {reasons(bench, doubts)}.{hint}"
 }
 
 fn reasons(bench: Bench, doubts: [Doubt]) -> Text {
