@@ -35,6 +35,7 @@ expect_text out 'Inconclusive: 48 experiments completed fewer than 100 jobs.'
 
 if [ -w /dev/full ]; then
   expect_exit 4 sh -c '"$0" run "$1" > /dev/full' "$PROGRAM" "$examples/weather.txt"
+  expect_exit 4 sh -c '"$0" --help > /dev/full' "$PROGRAM"
 fi
 
 expect_exit 2 "$PROGRAM" run missing
