@@ -33,9 +33,20 @@ printf 'thread a\nrun spin\nthread b\nrun job\ndone\n' >> rare
 expect_exit 0 "$PROGRAM" profile rare
 expect_text out 'Inconclusive: 48 experiments completed fewer than 100 jobs.'
 
+# Whatever is printed, losing it is reported in the same way.
+expect_lost() {
+  expect_exit 4 sh -c '"$@" > /dev/full' sh "$PROGRAM" "$@"
+  echo 'whatif: the output is incomplete: "standard output": the disk is full' | diff - err
+}
+
 if [ -w /dev/full ]; then
-  expect_exit 4 sh -c '"$0" run "$1" > /dev/full' "$PROGRAM" "$examples/weather.txt"
-  expect_exit 4 sh -c '"$0" --help > /dev/full' "$PROGRAM"
+  for command in profile run; do expect_lost $command "$examples/weather.txt"; done
+  for command in experiment check; do expect_lost $command "$examples/weather.txt" draw_map 50; done
+  for command in '' profile run experiment check; do
+    expect_lost $command --help
+    expect_lost $command -h
+    expect_lost help $command
+  done
 fi
 
 expect_exit 2 "$PROGRAM" run missing
