@@ -104,8 +104,23 @@ fn complain(exit: Exit, message: Str) -> u8 {
   io.report(exit.code, "whatif: {system.unquoted_line(message)}")
 }
 
+// Returns the exit code.
+fn deliver(answer: Answer) -> u8 {
+  io.with_stdout(add => add(answer.output)) catch e {
+    return complain(:output_lost, "the output is incomplete: {e.text()}")
+  }
+
+  if answer.warning is some(warning) { io.print_error("whatif: {warning}") }
+  answer.exit.code
+}
+
 fn main() -> u8 {
-  options = cli.read<Options>("whatif") catch e { return cli.report(e) }
+  // If cli printed the help itself, losing it would exit with 101.
+  options = cli.read<Options>("whatif", prints_help: false) catch e {
+    if e.reason != :help { return cli.report(e) }
+    return deliver(Answer { output: e.help.map(line => "{line}\n").join(""), warning: none })
+  }
+
   answer = carry_out(options) catch e {
     return match e {
       BadInput(bad) => complain(:bad_input, bad.message)
@@ -113,10 +128,5 @@ fn main() -> u8 {
     }
   }
 
-  io.with_stdout(add => add(answer.output)) catch e {
-    return complain(:output_lost, "the output is incomplete: {e.text()}")
-  }
-
-  if answer.warning is some(warning) { io.print_error("whatif: {warning}") }
-  answer.exit.code
+  deliver(answer)
 }

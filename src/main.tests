@@ -510,7 +510,7 @@ test "a bad file, a bad option and a deadlock are reported" with scenarios {
 
 test "a reader that goes away ends the tool with 141" with scenarios {
   with_tool(() => {
-    process = start_command("run pipeline --cycles 1000")
+    process = start_command(each("run pipeline --cycles 1000", "--help"))
     process.close_output()
     expect process.wait_for_exit(1m) == 141
   })
