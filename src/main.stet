@@ -9,6 +9,10 @@ import ./parser
 import ./profiler
 import ./report
 
+// No input is read past the limit that README.md gives, so an endless one can't use up the memory.
+claim before io.read_text(_, max_bytes) { max_bytes == 10_000_000 }
+claim never uses files except [io.read_text]
+
 // Predicts which routine of a threaded program is worth optimizing.
 data Options {
   cycles: Length?,  // measure N cycles in each experiment, whether or not the queues have settled
