@@ -9,6 +9,8 @@ import ./parser
 import ./profiler
 import ./report
 
+const max_file_bytes = 10_000_000
+
 // No input is read past the limit that README.md gives, so an endless one can't use up the memory.
 claim before io.read_text(_, max_bytes) { max_bytes == 10_000_000 }
 claim never uses files except [io.read_text]
@@ -47,7 +49,10 @@ table Exit    | code: u8 {
 data Answer { output: Text, warning: Text?, exit: Exit = :success }
 
 fn load(file: cli.File, options: Options) -> Bench {
-  text = io.read_text(file.path()) catch e { fail BadInput { message: e.unquoted().text() } }
+  text = io.read_text(file.path(), max_file_bytes) catch e {
+    fail BadInput { message: e.unquoted().text() }
+  }
+
   workload = parser.parse(text) catch e {
     place = if e.line is some(line) { "{file.text()}:{line}" } else { "{file.text()}" }
     fail BadInput { message: "{place}: {e.message}" }
