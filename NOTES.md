@@ -1,23 +1,7 @@
 # Notes
 
 ## Open questions about the spec
-1. **Should an experiment also wait for threads to fall into step?** It only waits for queues. With
-   fixed costs that nearly match, threads can drift for thousands of laps and then lock into another
-   rate, and a profile doesn't warn of it. With a line break for each `;`, this program sustains 842
-   jobs per million cycles, and loses 10.2% with `a` sped up by 30%. A profile says 757 and +0.1%, and
-   `check` refutes that. Of 2,500 programs like it, 4 were off by over 1%, and this was the worst.
-   Comparing with a longer run would catch some, and slow every profile.
-
-       cores 4; lock l; routine a 1701; routine b 500; routine c 1801
-       thread t 3; run a; acquire l; run b; release l; done
-       thread u 4; run c
-2. **Is a million calls the right place to stop looking for a length?** A thread that's too slow for
-   that makes a profile inconclusive, even if it turns out to matter little. A higher limit would
-   answer more programs, more slowly. At this one, `check` at 99% can already take over a minute.
-3. **Should margins allow for a whole batch of jobs being cut off?** They allow for one job. For 128
-   threads in step, the margins from 4 trials held the true gain 87% of the time, and missed by up to
-   1.7 points. Those from 24 trials held it 97% of the time. Allowing for a batch would widen margins,
-   and hide small gains.
+None.
 
 ## Rules that must always hold
 1. Inserted delays are subtracted exactly from the measured time.
@@ -58,6 +42,7 @@
 - A point on a chart is inconclusive if any of its experiments is, or any baseline. A profile with
   any inconclusive experiment recommends nothing, and still exits with 0.
 - A profile recommends the highest ranked routine whose average gain, less its margin, is 1% or more.
+- A margin allows for one job being cut off at the ends of an experiment, and not for a whole batch.
 - A check confirms a prediction if the two margins of error overlap.
 - A deadlock in any run, even of only some threads or only under a speedup, ends the command with no
   report. A thread that waits on a queue that no other can serve counts as deadlocked, even if
