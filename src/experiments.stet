@@ -61,6 +61,11 @@ pub fn doubts_in(measurements: [Measurement]) -> List<Doubt> {
 }
 
 pub fn warnings_in(measurements: [Measurement]) -> List<Doubt> {
+  // None is lost, and none is made up.
+  claim every doubt: Doubt {
+    result.has(doubt) == measurements.any(each => each.warnings.has(doubt))
+  }
+
   once_each(measurements.flat_map(each => each.warnings))
 }
 
@@ -90,6 +95,15 @@ pub fn Bench.observe(self, trial: Int, speedup: Speedup?) -> Details {
   // it. That the clock got there through each thread's work and pauses is Timeline's claim.
   claim if succeeds {
     result.measurement.elapsed - result.measurement.inserted == @length
+  }
+
+  // With --cycles, nothing that's found makes it inconclusive. Without, nothing is only a warning.
+  claim if succeeds {
+    if @patience is none {
+      result.measurement.doubts.size == 0
+    } else {
+      result.measurement.warnings.size == 0
+    }
   }
 
   seed = (i128(@seed) << 32) + trial

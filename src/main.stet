@@ -124,6 +124,11 @@ fn deliver(answer: Answer) -> u8 {
 }
 
 fn main() -> u8 {
+  // A warning only follows a report that was printed, and leaves the exit code to that report.
+  claim before io.print_error(_) { io.with_stdout returned _ }
+  claim io.print_error never called
+    or (result <= 1 and any carry_out(_) returned answer { result == answer.exit.code })
+
   // If cli printed the help itself, losing it would exit with 101.
   options = cli.read<Options>("whatif", prints_help: false) catch e {
     if e.reason != :help { return cli.report(e) }

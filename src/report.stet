@@ -88,6 +88,8 @@ pub fn check(bench: Bench, speedup: Speedup, checked: Check) -> Text {
 
 // It's kept apart from the report. There's none if there's nothing to warn of.
 pub fn warning(bench: Bench, warnings: [Doubt]) -> Text? {
+  claim (result is none) == (warnings.size == 0)
+
   if warnings.is_empty() { return none }
   "warning: {reasons(bench, warnings)}, so these rates may not last"
 }
