@@ -467,6 +467,38 @@ test "with --cycles, any command warns of just what would make its experiments i
     == if command == "check" and not ran.stdout.contains("Confirmed") { 1 } else { 0 }
 }
 
+// Its queue never gets full, and fills for as long as making an item is quicker than using one.
+fn producing(make: Int, use: Int) -> Text {
+  """
+    cores 2; routine make {make}; routine use {use}; routine unused 1; queue q 1000000
+    thread producer; run make; push q; done
+    thread consumer; pop q; run use
+    """.replace(";", "\n")
+}
+
+test "a check warns whichever of its runs the queue filled in" with scenarios {
+  // It fills only with the speedup, only without it, and only noticeably in the longer runs.
+  (make, use, routine) = each((30, 20, "make"), (20, 30, "use"), (100, 102, "unused"))
+  expect result_for(producing(make, use), "check program {routine} 50 --cycles 2000").stderr
+    == "whatif: warning: queue q hadn't settled, so these rates may not last\n"
+}
+
+test "a profile warns of a queue that only fills under a speedup" with scenarios {
+  expect output_for(producing(20, 10), "run program --cycles 4000").starts_with("200 jobs")
+  expect result_for(producing(20, 10), "profile program --cycles 4000").stderr
+    == "whatif: warning: queue q hadn't settled, so these rates may not last\n"
+}
+
+test "a profile warns of a thread that's only too slow in the baselines" with scenarios {
+  program = "cores 1\nroutine a 100\nthread t\nrun a\ndone\n"
+  expect result_for(program, "profile program --cycles 900 --min-jobs 1").stderr
+    == "whatif: warning: thread t went through its steps fewer than 10 times, so these rates may not last\n"
+  expect output_for(program, "profile program --cycles 1000 --min-jobs 1").starts_with("Optimize a")
+
+  // An experiment with too few jobs has no rate, so its threads are let off.
+  expect output_for(program, "profile program --cycles 900").starts_with("Inconclusive: ")
+}
+
 test "a program with no queue has nothing to wait for" with scenarios {
   expect output_for("cores 1\nroutine a 10\nthread t\nrun a\ndone\n", "run program") == """
     5,000 jobs in 50,000 cycles: 100,000 jobs per million cycles
