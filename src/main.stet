@@ -11,7 +11,7 @@ import ./report
 
 const max_file_bytes = 10_000_000
 
-// No input is read past the limit that README.md gives, so an endless one can't use up the memory.
+// No file is read past the limit that README.md gives, so an endless one can't use up the memory.
 claim before io.read_text(_, max_bytes) { max_bytes == 10_000_000 }
 claim never uses files except [io.read_text]
 
