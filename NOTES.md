@@ -7,8 +7,8 @@ None.
 1. Inserted delays are subtracted exactly from the measured time.
 2. A thread is never charged again for a delay it already sat through while blocked.
 3. An experiment with too few completed jobs is labeled inconclusive, and no prediction rests on it.
-4. Pausing the other threads imitates a faster routine: the same run completes the same jobs as it
-   would with the routine's cycle costs really lowered.
+4. Pausing the other threads imitates faster routines, whether one or several: the same run completes
+   the same jobs as it would with all their cycle costs really lowered.
 5. Every routine gets a chart, and the promising ones get more experiments than the rest.
 6. The same file and options always give the same report.
 7. Without `--cycles`, no advice rests on a rate that lasts only until a queue fills or drains, within
@@ -16,6 +16,9 @@ None.
 8. With `--cycles`, there's a warning exactly when an experiment had an unsettled queue or too slow a
    thread, and it names every one. A command that exits with 2, 3 or 4 gives none.
 9. A warning never changes a report or an exit code.
+10. A printed plan reaches the wanted gain, within the user's limits, and wastes nothing: lowering any
+    one of its speedups to a smaller multiple of 10, or to nothing, would miss.
+11. No plan rests on an inconclusive experiment.
 
 ## Other rules that a user would notice
 - Waiting for a core counts as being blocked.
@@ -23,7 +26,11 @@ None.
   There it gives way to any thread that's waiting for a core.
 - Cores, locks and queues serve waiters in order of arrival. Threads that act in the same cycle go in
   the file's order. Switching threads costs nothing.
-- A speedup is from 1% to 99%. Fractions of a saved cycle carry over to the thread's next call.
+- A speedup is from 1% to 99%. Fractions of a saved cycle carry over to the thread's next call of the
+  same routine.
+- Headings, deadlock messages and plans list speedups in the file's order.
+- A mistake on the command line, such as an unknown routine, exits with 2 before anything is run, even
+  if the program would deadlock.
 - Each experiment starts a fresh machine, and first warms up, unmeasured, for a quarter to a half of
   its length in its first round. Its speedup applies during every warm-up too.
 - Without `--cycles`, the length is the first of 1, 2, 5, 10, 20… that sees 4,000 jobs, 40 jobs for
@@ -44,6 +51,11 @@ None.
 - A profile recommends the highest ranked routine whose average gain, less its margin, is 1% or more.
 - A margin allows for one job being cut off at the ends of an experiment, and not for a whole batch.
 - A check confirms a prediction if the two margins of error overlap.
+- A plan's baseline is the mean of its prediction's 24 baselines, and the planned rate is that, raised
+  by the gain.
+- A routine that no thread runs can be given a limit, but is never in a plan.
+- An inconclusive search for a plan gives the reasons of its last prediction, baselines included. A
+  warning covers every set that the search tried.
 - A deadlock in any run, even of only some threads or only under a speedup, ends the command with no
   report. A thread that waits on a queue that no other can serve counts as deadlocked, even if
   that only happens while an experiment waits for the queue to fill.
