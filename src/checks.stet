@@ -1,9 +1,8 @@
-// Checks a prediction, by really lowering the routine's cycle costs.
+// Checks a prediction, by really lowering the routines' cycle costs.
 import parallel
 import ./estimates { Estimate, Trial }
 import ./experiments { Bench, Doubt }
-import ./machine { Percent, Speedup }
-import ./workloads { RoutineId }
+import ./machine { PercentOrZero, Speedups }
 
 // With the same random numbers and length, a real speedup gives exactly what a virtual one does,
 // and would check nothing. So the real runs have their own, and are longer.
@@ -21,8 +20,8 @@ pub data Check {
 
 pub type Verdict = confirmed | refuted | inconclusive
 
-pub fn check(bench: Bench, routine: RoutineId, percent: Percent) -> Check {
-  (predicted, real) = run_both_ways(bench, routine, percent)
+pub fn check(bench: Bench, percents: [PercentOrZero]) -> Check {
+  (predicted, real) = run_both_ways(bench, percents)
   measurements = (predicted + real).flat_map(trial => [trial.baseline, trial.sped_up])
   Check {
     predicted: estimates.estimate(predicted, bench.min_jobs),
@@ -33,38 +32,37 @@ pub fn check(bench: Bench, routine: RoutineId, percent: Percent) -> Check {
 }
 
 // Returns the trials that predict the gain, and those that really have it.
-fn run_both_ways(bench: Bench, routine: RoutineId, percent: Percent) -> (List<Trial>, List<Trial>) {
+fn run_both_ways(bench: Bench, percents: [PercentOrZero]) -> (List<Trial>, List<Trial>) {
   // The first come from delaying the other threads, and the second from lowering the costs.
   claim if succeeds {
-    any run_trials(_, speedup, _, _) returned trials {
-      speedup == Speedup { routine, percent, method: :virtual } and trials == result.0
+    any run_trials(_, speedups, _, _) returned trials {
+      speedups == Speedups { percents, method: :virtual } and trials == result.0
     }
   }
 
   claim if succeeds {
-    any run_trials(_, speedup, _, _) returned trials {
-      speedup == Speedup { routine, percent, method: :real } and trials == result.1
+    any run_trials(_, speedups, _, _) returned trials {
+      speedups == Speedups { percents, method: :real } and trials == result.1
     }
   }
 
   longer = Bench { ..bench, length: bench.length * length_factor }
-  predicted = run_trials(bench, Speedup { routine, percent, method: :virtual }, 0, predicted_trials)
-  real =
-    run_trials(longer, Speedup { routine, percent, method: :real }, predicted_trials, real_trials)
+  predicted = run_trials(bench, Speedups { percents, method: :virtual }, 0, predicted_trials)
+  real = run_trials(longer, Speedups { percents, method: :real }, predicted_trials, real_trials)
   (predicted, real)
 }
 
-fn run_trials(bench: Bench, speedup: Speedup, first_trial: Int, count: Size) -> List<Trial> {
+fn run_trials(bench: Bench, speedups: Speedups, first_trial: Int, count: Size) -> List<Trial> {
   claim if succeeds { result.size == count }
   claim if succeeds {
     every i, trial in result {
-      bench.measure(first_trial + i, speedup) returns trial.sped_up
+      bench.measure(first_trial + i, speedups) returns trial.sped_up
     }
   }
 
   parallel.filled_by(count, i => Trial {
     baseline: bench.measure(first_trial + i, none),
-    sped_up: bench.measure(first_trial + i, speedup),
+    sped_up: bench.measure(first_trial + i, speedups),
   })
 }
 

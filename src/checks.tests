@@ -1,4 +1,5 @@
 import ./samples
+import ./workloads { RoutineId }
 
 fn verdict_for(real_gain: F64) -> Verdict {
   predicted = Estimate { gain: 0.5, margin: 0.125 }
@@ -15,7 +16,8 @@ test verdict_for {
 // Checks a speedup of the first routine by half.
 fn check_of(lines: Str, length: Int) -> Check {
   workload = samples.parse(lines)
-  check(Bench { workload, length }, RoutineId.at(workload.routines, 0), 50)
+  halved = Speedups.only(workload, RoutineId.at(workload.routines, 0), 50, :virtual)
+  check(Bench { workload, length }, halved.percents)
 }
 
 test "halving a third of a thread's work gains a fifth, as Amdahl's law says" {
@@ -29,8 +31,7 @@ test "halving a third of a thread's work gains a fifth, as Amdahl's law says" {
 // Both ways complete the same jobs, so only their delays and cycles tell them apart.
 test "the predicted runs insert delays, and the real ones lower the cost and insert none" {
   workload = samples.parse("cores 2; routine a 10; thread t 2; run a; done")
-  (predicted, real) =
-    run_both_ways(Bench { workload, length: 1000 }, RoutineId.at(workload.routines, 0), 50)
+  (predicted, real) = run_both_ways(Bench { workload, length: 1000 }, [50])
 
   expect predicted == List.filled(24, Trial {
     baseline: experiments.Measurement { jobs: 200, elapsed: 1000, inserted: 0 },
@@ -47,7 +48,7 @@ test "each trial has its own random numbers, which its two experiments share" {
   // Nothing calls the routine that's sped up, so only random numbers can make two runs differ.
   workload = samples.parse("cores 1; routine unused 1; routine a 1..99; thread t; run a; done")
   bench = Bench { workload, length: 5000 }
-  (predicted, real) = run_both_ways(bench, RoutineId.at(workload.routines, 0), 50)
+  (predicted, real) = run_both_ways(bench, [50, 0])
   for i, trial in predicted + real {
     expected = Bench { ..bench, length: if i < 24 { 5000 } else { 50_000 } }.measure(i, none)
     expect trial == Trial { baseline: expected, sped_up: expected }
@@ -84,7 +85,10 @@ fn check_with_queue(make: Int, use: Int, routine: Str) -> Check {
     thread consumer; pop q; run use
     """)
   bench = Bench { workload, length: 2000, min_jobs: 10, patience: 0 }
-  check(bench, workload.find_routine(routine) else panic("it's declared"), 50)
+  check(
+    bench,
+    workload.routines.map(each => PercentOrZero(if each.name == routine { 50 } else { 0 })),
+  )
 }
 
 test "a check is inconclusive, and names the queue, whichever of its runs it filled in" {

@@ -3,7 +3,7 @@
 import random
 import ./agenda { Time }
 import ./delays { Account }
-import ./machine { Machine, Reading, Speedup, Usage }
+import ./machine { Machine, Reading, Speedups, Usage }
 import ./settling { Traffic }
 import ./workloads { GroupId, QueueId, Workload }
 
@@ -90,7 +90,7 @@ pub fn Measurement.throughput(self, min_jobs: Int) -> F64? {
 
 // Experiments with the same trial number draw the same random numbers, so they differ only by their
 // speedups.
-pub fn Bench.observe(self, trial: Int, speedup: Speedup?) -> Details {
+pub fn Bench.observe(self, trial: Int, speedups: Speedups?) -> Details {
   // However much delay is inserted, just the length that was asked for is left after subtracting
   // it. That the clock got there through each thread's work and pauses is Timeline's claim.
   claim if succeeds {
@@ -107,7 +107,7 @@ pub fn Bench.observe(self, trial: Int, speedup: Speedup?) -> Details {
   }
 
   seed = (i128(@seed) << 32) + trial
-  var machine = Machine.new(@workload, seed, speedup)
+  var machine = Machine.new(@workload, seed, speedups)
   var warm_up = warm_up_length(@length, seed)
   loop {
     is_last_round = @is_out_of_patience(machine.reading())
@@ -115,7 +115,7 @@ pub fn Bench.observe(self, trial: Int, speedup: Speedup?) -> Details {
     start = machine.reading()
     measuring = run_halves(edit machine, @length)
     if machine.deadlock() is some(places) {
-      cause = if speedup is some(tried) { " with {@describe(tried)}" } else { "" }
+      cause = if speedups is some(tried) { " with {@describe(tried)}" } else { "" }
       fail Deadlock { message: "deadlock{cause}: {places}" }
     }
 
@@ -181,12 +181,19 @@ fn Bench.groups_short_of(self, laps: Int, details: Details) -> List<GroupId> {
   short.keys()
 }
 
-pub fn Bench.measure(self, trial: Int, speedup: Speedup?) -> Measurement {
-  @observe(trial, speedup).measurement
+pub fn Bench.measure(self, trial: Int, speedups: Speedups?) -> Measurement {
+  @observe(trial, speedups).measurement
 }
 
-pub fn Bench.describe(self, speedup: Speedup) -> Text {
-  "{@workload.routines[speedup.routine].name} sped up by {speedup.percent}%"
+pub fn Bench.describe(self, speedups: Speedups) -> Text {
+  var parts = List<Text>()
+  for routine, percent in speedups.percents {
+    if percent > 0 {
+      parts.push("{@workload.routines[routine].name} sped up by {percent}%")
+    }
+  }
+
+  parts.join(", ")
 }
 
 fn difference(start: Reading, end: Reading) -> Details {

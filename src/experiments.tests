@@ -17,13 +17,12 @@ test "delays are subtracted from the time, and too few jobs are inconclusive" {
 
 test "an experiment measures what a real speedup does, and each thread accounts for every delay" (
   seed: u32,
-  percent: machine.Percent,
+  percents: [machine.PercentOrZero; 3],
 ) {
   patience: Int? = each(none, 2000)
   bench = Bench { workload: samples.generate(seed, false), length: 2000, seed, patience }
-  routine = workloads.RoutineId.at(bench.workload.routines, Int(seed) % 3)
-  paused = bench.observe(0, Speedup { routine, percent, method: :virtual })
-  lowered = bench.observe(0, Speedup { routine, percent, method: :real })
+  paused = bench.observe(0, Speedups { percents, method: :virtual })
+  lowered = bench.observe(0, Speedups { percents, method: :real })
   inserted = paused.measurement.inserted
   expect paused.measurement
     == Measurement { ..lowered.measurement, elapsed: 2000 + inserted, inserted }
@@ -34,8 +33,8 @@ test "an experiment measures what a real speedup does, and each thread accounts 
 test "delays are still subtracted exactly after waiting for a queue" (percent: machine.Percent) {
   bench = Bench { workload: samples.parse(backlog(1000)), length: 4000, patience: 9000 }
   routine = workloads.RoutineId.at(bench.workload.routines, each(0, 1))
-  paused = bench.observe(0, Speedup { routine, percent, method: :virtual })
-  lowered = bench.measure(0, Speedup { routine, percent, method: :real })
+  paused = bench.observe(0, Speedups.only(bench.workload, routine, percent, :virtual))
+  lowered = bench.measure(0, Speedups.only(bench.workload, routine, percent, :real))
   inserted = paused.measurement.inserted
   expect paused.measurement == Measurement { ..lowered, elapsed: 4000 + inserted, inserted }
   expect paused.accounts.all(account => account.counter() == inserted)
@@ -178,7 +177,7 @@ test "waiting finds a deadlock that only comes once a queue is full" {
 }
 
 // Follows the rule in README.md, on the plain machine. It shares only the first warm-up's length.
-fn measure_plainly(bench: Bench, speedup: Speedup?) -> Measurement {
+fn measure_plainly(bench: Bench, speedup: Speedups?) -> Measurement {
   var machine = PlainMachine.new(bench.workload, bench.seed << 32, speedup)
   var start = 0, warm_up = warm_up_length(bench.length, bench.seed << 32)
   loop {
@@ -237,7 +236,7 @@ test "an experiment reports the round that README.md says it does" (
   var rng = random.new(seed), workload = samples.generate(seed, false)
   for edit queue in workload.queues { queue.capacity = [1, 5, 30, 9999][rng.below(4)] }
   routine = workloads.RoutineId.at(workload.routines, rng.below(3))
-  speedup = percent.map(saved => Speedup { routine, percent: saved, method: :virtual })
+  speedup = percent.map(saved => Speedups.only(workload, routine, saved, :virtual))
 
   patience = rng.between(1, 150)
   bench = Bench { workload, length: rng.between(50, 300), seed, min_jobs: 5, patience }
@@ -367,7 +366,7 @@ test "the chosen length shows the true rate, however the work is bunched" (
   length = choose_length(workload, seed, 100)
   bench = Bench { workload, length, seed, patience: settling_calls }
   routine = workloads.RoutineId.at(workload.routines, 0)
-  speedup = percent.map(saved => Speedup { routine, percent: saved, method: :virtual })
+  speedup = percent.map(saved => Speedups.only(workload, routine, saved, :virtual))
 
   // No core is ever idle. The ends of an experiment may cut off one of its 40 or so batches.
   exact = 1e8 * F64(cores * jobs) / F64(calls * cost * (100 - (percent else 0)))
@@ -390,7 +389,7 @@ test "whatever the length, a rate allows for a thread that holds the others up n
     """)
   bench = Bench { workload, length: rng.between(5000, 100_000), seed, patience: settling_calls }
   routine = workloads.RoutineId.at(workload.routines, 0)
-  speedup = percent.map(saved => Speedup { routine, percent: saved, method: :virtual })
+  speedup = percent.map(saved => Speedups.only(workload, routine, saved, :virtual))
 
   // The worker only gets on while the janitor sleeps.
   period = sleep + hold * (100 - (percent else 0)) / 100

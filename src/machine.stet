@@ -14,11 +14,26 @@ import ./workloads { BarrierId, LockId, QueueId, RoutineId, Step, Workload }
 // It stops short of 100, since a thread could then go round forever in no time.
 pub type Percent = Int where 1 <= it <= 99
 
+// With 0, a routine is left alone.
+pub type PercentOrZero = Int where 0 <= it <= 99
+
 // A virtual speedup delays the other threads, and a real one lowers the routine's cost.
 pub type Method = virtual | real
 
-// Saves `percent` of the routine's cycles.
-pub data Speedup { routine: RoutineId, percent: Percent, method: Method }
+// Saves a percentage of each routine's cycles, all at once.
+pub data Speedups { percents: List<PercentOrZero>, method: Method }
+
+// Speeds up one routine, and leaves the others alone.
+pub fn Speedups.only(
+  workload: Workload,
+  routine: RoutineId,
+  percent: Percent,
+  method: Method,
+) -> Speedups {
+  var percents = List.filled(workload.routines.size, PercentOrZero(0))
+  percents[Int(routine)] = percent
+  Speedups { percents, method }
+}
 
 // Threads that wait for the same thing, first come first served.
 type Waiters = Deque<Int>
@@ -30,8 +45,8 @@ type Thread {
   first_step: Int,
   next_step: Int,
   laps: Int = 0,  // how often it has reached the end of its steps
-  // what's left over from rounding its savings down to whole cycles
-  saved_hundredths: Hundredths = 0,
+  // what's left over from rounding each routine's savings down to whole cycles
+  saved_hundredths: Map<RoutineId, Hundredths> = Map(),
   // With a generator for each thread, its calls cost the same however the threads interleave.
   rng: random.Rng,
 }
@@ -66,7 +81,7 @@ pub type Machine {
   jobs: Int = 0,
   usage: List<Usage>,  // for each routine, counted as a call starts
   workload: Workload,
-  speedup: Speedup?,
+  speedups: Speedups?,
   code: List<Step?>,  // every group's steps, with a none after each group's last
   threads: List<Thread>,
   idle_cores: Int,
@@ -76,7 +91,7 @@ pub type Machine {
   barriers: List<BarrierState>,
 }
 
-pub fn Machine.new(workload: Workload, seed: i128, speedup: Speedup? = none) -> Machine {
+pub fn Machine.new(workload: Workload, seed: i128, speedups: Speedups? = none) -> Machine {
   claim result.is_sound()
 
   var threads = List<Thread>(), code = List<Step?>()
@@ -94,7 +109,7 @@ pub fn Machine.new(workload: Workload, seed: i128, speedup: Speedup? = none) -> 
     timeline: Timeline.new(threads.size),
     usage: workload.routines.map(_ => Usage {}),
     workload,
-    speedup,
+    speedups,
     code,
     threads,
     idle_cores: workload.cores,
@@ -238,16 +253,16 @@ inline fn Machine.call(edit self, thread: Int, routine: RoutineId) {
     saved = (old self).saving_on(thread, routine, cost)
     @timeline.due(thread) == (old self).now() + cost - saved
       and @timeline.ledger.total - old @timeline.ledger.total
-        == if @speedup?.method == :virtual { saved } else { 0 }
+        == if @speedups?.method == :virtual { saved } else { 0 }
   }
 
   low = @workload.routines[routine].min_cost
   high = @workload.routines[routine].max_cost
   var cost: Int = if low == high { low } else { @threads[thread].rng.between(low, high) }
   var delay = 0
-  if @speedup is some(speedup) and speedup.routine == routine {
-    saved = @threads[thread].saving(cost, speedup.percent)
-    match speedup.method {
+  if @speedups is some(speedups) and speedups.percents[Int(routine)] > 0 {
+    saved = @threads[thread].saving(routine, cost, speedups.percents[Int(routine)])
+    match speedups.method {
       :virtual => delay = saved
       :real => cost -= saved
     }
@@ -260,19 +275,23 @@ inline fn Machine.call(edit self, thread: Int, routine: RoutineId) {
 }
 
 spec fn Machine.saving_on(self, thread: Int, routine: RoutineId, cost: Int) -> Int {
-  speedup = @speedup else return 0
-  carried = @threads.get(thread)?.saved_hundredths else 0
-  if speedup.routine == routine { (cost * speedup.percent + carried) / 100 } else { 0 }
+  speedups = @speedups else return 0
+  carried = @threads.get(thread)?.carried(routine) else 0
+  (cost * (speedups.percents.get(Int(routine)) else 0) + carried) / 100
 }
 
-// Carries the fraction of a cycle over to the next call, so that a cheap routine gets faster too.
-fn Thread.saving(edit self, cost: Int, percent: Percent) -> Int {
+spec fn Thread.carried(self, routine: RoutineId) -> Int { @saved_hundredths.get(routine) else 0 }
+
+// Carries the fraction of a cycle over to the routine's next call, so that a cheap one gets faster
+// too.
+fn Thread.saving(edit self, routine: RoutineId, cost: Int, percent: PercentOrZero) -> Int {
   claim if cost >= 0 {
-    100 * result + @saved_hundredths == cost * percent + old @saved_hundredths
+    100 * result + @carried(routine) == cost * percent + (old self).carried(routine)
   }
 
-  hundredths = cost * percent + @saved_hundredths
-  @saved_hundredths = hundredths % 100
+  edit carried = @saved_hundredths.get_or_insert(routine, 0)
+  hundredths = cost * percent + carried
+  carried = hundredths % 100
   hundredths / 100
 }
 

@@ -74,22 +74,21 @@ test "costs are drawn from the whole range" {
   expect 20_000 <= machine.usage[0].cycles <= 20_002
 }
 
-type RoutineNumber = Int where 0 <= it <= 2
+// Drawing optionals leaves routines alone far more often than drawing zeros would.
+fn speedups_of(percents: [Percent?; 3], method: Method) -> Speedups {
+  Speedups { percents: percents.map(percent => PercentOrZero(percent else 0)), method }
+}
 
 test "the machine agrees with one that goes cycle by cycle, and has no delay counters" (
   seed: u32,
   is_tangled: Bool,
-  change: (RoutineNumber, Percent, Method)?,
+  change: ([Percent?; 3], Method)?,
 ) {
   workload = samples.generate(seed, is_tangled)
-  speedup = change.map(((number, percent, method)) => Speedup {
-    routine: RoutineId.at(workload.routines, number),
-    percent,
-    method,
-  })
+  speedups = change.map(((percents, method)) => speedups_of(percents, method))
 
-  var machine = Machine.new(workload, seed, speedup)
-  var plain = PlainMachine.new(workload, seed, speedup)
+  var machine = Machine.new(workload, seed, speedups)
+  var plain = PlainMachine.new(workload, seed, speedups)
   for deadline in 0..400 by 37 {
     machine.run_until(deadline)
     plain.run_until(deadline)
@@ -101,24 +100,22 @@ test "the machine agrees with one that goes cycle by cycle, and has no delay cou
   }
 }
 
-test "a virtual speedup completes each job in the same effective cycle as a real one" (
+test "virtual speedups complete each job in the same effective cycle as real ones" (
   seed: u32,
   is_tangled: Bool,
-  number: RoutineNumber,
-  percent: Percent,
+  percents: [Percent?; 3],
 ) {
   workload = samples.generate(seed, is_tangled)
-  routine = RoutineId.at(workload.routines, number)
-  var paused = Machine.new(workload, seed, Speedup { routine, percent, method: :virtual })
-  var lowered = Machine.new(workload, seed, Speedup { routine, percent, method: :real })
+  var paused = Machine.new(workload, seed, speedups_of(percents, :virtual))
+  var lowered = Machine.new(workload, seed, speedups_of(percents, :real))
   for deadline in 0..1000 {
     paused.run_until(deadline)
     lowered.run_until(deadline)
     expect paused.jobs == lowered.jobs
   }
 
-  // What was inserted is just what the real speedup saved, and the real one inserts nothing.
-  saved = paused.usage[number].cycles - lowered.usage[number].cycles
+  // What was inserted is just what the real speedups saved, and those insert nothing.
+  saved = paused.usage.sum(usage => usage.cycles) - lowered.usage.sum(usage => usage.cycles)
   expect paused.timeline.ledger.total == saved
     and paused.timeline.clock - saved == lowered.timeline.clock
   expect lowered.timeline.ledger.total == 0
@@ -127,7 +124,7 @@ test "a virtual speedup completes each job in the same effective cycle as a real
 fn sped_up(lines: Str, name: Str, percent: Percent, method: Method) -> Machine {
   workload = samples.parse(lines)
   routine = workload.find_routine(name) else panic("it's declared")
-  Machine.new(workload, 1, Speedup { routine, percent, method })
+  Machine.new(workload, 1, Speedups.only(workload, routine, percent, method))
 }
 
 test "a thread pauses for a delay if it's running, and not if it's blocked" {
@@ -154,6 +151,40 @@ test "a routine of one cycle can be sped up" {
   var machine = sped_up("cores 1; routine a 1; thread t; run a; done", "a", 75, each(Method.all))
   machine.run_until(100)
   expect machine.jobs == 396
+}
+
+test "speedups complete the same jobs as editing the costs in the file does" (
+  seed: u32,
+  is_tangled: Bool,
+  percents: [Percent?; 3],
+  method: Method,
+) {
+  var workload = samples.generate(seed, is_tangled), edited = samples.generate(seed, is_tangled)
+  for i, percent in percents {
+    routine = copy workload.routines[i]
+    full = workloads.Cost(100 * routine.min_cost)
+    lowered = workloads.Cost((100 - (percent else 0)) * routine.min_cost)
+    workload.routines[i] = workloads.Routine { ..routine, min_cost: full, max_cost: full }
+    edited.routines[i] = workloads.Routine { ..routine, min_cost: lowered, max_cost: lowered }
+  }
+
+  var machine = Machine.new(workload, seed, speedups_of(percents, method))
+  var by_hand = Machine.new(edited, seed)
+  for deadline in 0..20_000 by 41 {
+    machine.run_until(deadline)
+    by_hand.run_until(deadline)
+    expect machine.jobs == by_hand.jobs
+  }
+}
+
+test "each thread carries each routine's fraction of a cycle separately" {
+  // Every call saves half a cycle, so shared halves would add up during the first lap.
+  workload = samples.parse("cores 2; routine a 1; routine b 1; thread t 2; run a; run b; done")
+  var machine = Machine.new(workload, 1, Speedups { percents: [50, 50], method: :virtual })
+  machine.run_until(2)
+  expect machine.reading().inserted == 0
+  machine.run_until(3)
+  expect machine.reading().inserted == 4
 }
 
 fn deadlock_after_1000_cycles(lines: Str) -> Text? {

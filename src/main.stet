@@ -4,7 +4,7 @@ import io
 import system
 import ./checks
 import ./experiments { Bench, Deadlock }
-import ./machine { Percent, Speedup }
+import ./machine { Percent, Speedups }
 import ./parser
 import ./profiler
 import ./report
@@ -24,7 +24,7 @@ data Options {
 }
 
 type Command =
-  | profile(file: cli.File)  // chart predicted throughput against speedup for each routine
+  | profile(file: cli.File)  // chart predicted throughput against speedups for each routine
   | run(file: cli.File)      // show the throughput and the busiest routines
   // run one experiment, and show its delays
   | experiment(file: cli.File, routine: Text, percent: Percent)
@@ -63,10 +63,10 @@ fn load(file: cli.File, options: Options) -> Bench {
   Bench { workload, length, seed: options.seed, min_jobs: options.min_jobs, patience }
 }
 
-fn virtual_speedup(bench: Bench, name: Str, percent: Percent) -> Speedup {
+fn virtual_speedup(bench: Bench, name: Str, percent: Percent) -> Speedups {
   routine = bench.workload.find_routine(name)
     else fail BadInput { message: "the program has no routine named {name}" }
-  Speedup { routine, percent, method: :virtual }
+  Speedups.only(bench.workload, routine, percent, :virtual)
 }
 
 fn carry_out(options: Options) -> Answer {
@@ -89,19 +89,19 @@ fn carry_out(options: Options) -> Answer {
     }
     :experiment(file, routine, percent) => {
       bench = load(file, options)
-      speedup = virtual_speedup(bench, routine, percent)
-      details = bench.observe(0, speedup)
+      speedups = virtual_speedup(bench, routine, percent)
+      details = bench.observe(0, speedups)
       Answer {
-        output: report.experiment(bench, speedup, details),
+        output: report.experiment(bench, speedups, details),
         warning: report.warning(bench, details.measurement.warnings),
       }
     }
     :check(file, routine, percent) => {
       bench = load(file, options)
-      speedup = virtual_speedup(bench, routine, percent)
-      checked = checks.check(bench, speedup.routine, percent)
+      speedups = virtual_speedup(bench, routine, percent)
+      checked = checks.check(bench, speedups.percents)
       Answer {
-        output: report.check(bench, speedup, checked),
+        output: report.check(bench, speedups, checked),
         warning: report.warning(bench, checked.warnings),
         exit: if checked.verdict() == :confirmed { :success } else { :unconfirmed },
       }

@@ -363,9 +363,9 @@ test "with --cycles, the rate is the one in those cycles, even if a queue is fil
 }
 
 // Each of these lists the doubts that a command's experiments have on the given bench.
-fn doubts_of_check(bench: Bench, virtual: Speedup) -> List<Doubt> {
+fn doubts_of_check(bench: Bench, virtual: Speedups) -> List<Doubt> {
   longer = Bench { ..bench, length: 10 * bench.length }
-  real = Speedup { ..virtual, method: :real }
+  real = Speedups { ..virtual, method: :real }
   var doubts = List<Doubt>()
   for trial in 0..24 {
     doubts += bench.measure(trial, none).doubts + bench.measure(trial, virtual).doubts
@@ -387,12 +387,8 @@ fn doubts_of_profile(bench: Bench, output: Str) -> List<Doubt> {
     count = row?.words().last()?.to_int() else panic("every routine is ranked")
     points = if count == 12 { 3 } else { 9 }
     for point in 1..=points {
-      speedup = Speedup {
-        routine: RoutineId.at(bench.workload.routines, i),
-        percent: Percent(90 * point / points),
-        method: :virtual,
-      }
-
+      id = RoutineId.at(bench.workload.routines, i)
+      speedup = Speedups.only(bench.workload, id, Percent(90 * point / points), :virtual)
       for trial in 0..count / points { doubts += bench.measure(trial, speedup).doubts }
     }
   }
@@ -445,12 +441,12 @@ test "with --cycles, any command warns of just what would make its experiments i
   workload = samples.parse(program)
   bench = Bench { workload, length, seed, min_jobs: rng.between(1, 20), patience: 0 }
   routine = RoutineId.at(workload.routines, rng.below(workload.routines.size))
-  speedup = Speedup { routine, percent: Percent(rng.between(1, 90)), method: :virtual }
+  speedup = Speedups.only(workload, routine, Percent(rng.between(1, 90)), :virtual)
 
   command = ["run", "experiment", "check", "profile"][rng.below(4)]
   var line = "{command} --cycles {length} --seed {seed} --min-jobs {bench.min_jobs} program"
   if command is "experiment" | "check" {
-    line += " {workload.routines[routine].name} {speedup.percent}"
+    line += " {workload.routines[routine].name} {speedup.percents[Int(routine)]}"
   }
 
   ran = result_for(program, line)

@@ -2,7 +2,7 @@
 // thread for whatever it needs, and shares no code with the real one. It has no delay counters: a
 // delay is added at once to the pause of each other thread that has a core.
 import random
-import ./machine { Speedup }
+import ./machine { Speedups }
 import ./settling { Traffic }
 import ./workloads { Step, Workload }
 
@@ -18,7 +18,7 @@ type Thread {
   routine: Int = 0,  // the latest that it called
   work_left: Int = 0,
   pause_left: Int = 0,
-  full_cost: Int = 0,  // of all its calls of the routine that's sped up
+  full_costs: List<Int>,  // of all its calls of each routine
 }
 
 // Every level that a queue has had in this stretch, and how often a thread came to push.
@@ -31,7 +31,7 @@ pub type PlainMachine {
   pub calls: Int = 0,
   pub routine_cycles: List<Int>,
   workload: Workload,
-  speedup: Speedup?,
+  speedups: Speedups?,
   threads: List<Thread> = [],
   tickets: Int = 0,
   is_held: List<Bool>,
@@ -39,11 +39,11 @@ pub type PlainMachine {
   histories: List<History>,
 }
 
-pub fn PlainMachine.new(workload: Workload, seed: Int, speedup: Speedup?) -> PlainMachine {
+pub fn PlainMachine.new(workload: Workload, seed: Int, speedups: Speedups?) -> PlainMachine {
   var machine = PlainMachine {
     routine_cycles: workload.routines.map(_ => 0),
     workload,
-    speedup,
+    speedups,
     is_held: workload.locks.map(_ => false),
     items: workload.queues.map(_ => 0),
     histories: workload.queues.map(_ => History { levels: [0] }),
@@ -52,7 +52,8 @@ pub fn PlainMachine.new(workload: Workload, seed: Int, speedup: Speedup?) -> Pla
   for group in workload.groups {
     for _ in 0..group.count {
       rng = random.stream(seed, machine.threads.size)
-      machine.threads.push(Thread { steps: group.steps, rng, ticket: machine.tickets })
+      full_costs = workload.routines.map(_ => 0)
+      machine.threads.push(Thread { steps: group.steps, rng, ticket: machine.tickets, full_costs })
       machine.tickets += 1
     }
   }
@@ -118,7 +119,7 @@ fn PlainMachine.step(edit self, id: Int) {
       cost = if low == high { low } else { @threads[id].rng.between(low, high) }
       @threads[id].routine = Int(routine)
       @threads[id].work_left = cost
-      if @speedup is some(speedup) and speedup.routine == routine { @speed_up(id, cost, speedup) }
+      if @speedups is some(speedups) { @speed_up(id, Int(routine), cost, speedups) }
     }
     :acquire(lock) => {
       if @is_held[Int(lock)] { @enter(id, :blocked(step)) }
@@ -145,11 +146,11 @@ fn PlainMachine.step(edit self, id: Int) {
   }
 }
 
-fn PlainMachine.speed_up(edit self, id: Int, cost: Int, speedup: Speedup) {
-  saved_before = @threads[id].full_cost * speedup.percent / 100
-  @threads[id].full_cost += cost
-  saved = @threads[id].full_cost * speedup.percent / 100 - saved_before
-  if speedup.method == :real {
+fn PlainMachine.speed_up(edit self, id: Int, routine: Int, cost: Int, speedups: Speedups) {
+  saved_before = @threads[id].full_costs[routine] * speedups.percents[routine] / 100
+  @threads[id].full_costs[routine] += cost
+  saved = @threads[id].full_costs[routine] * speedups.percents[routine] / 100 - saved_before
+  if speedups.method == :real {
     @threads[id].work_left -= saved
     return
   }

@@ -3,7 +3,7 @@
 import parallel
 import ./estimates { Estimate, Trial }
 import ./experiments { Bench, Details, Doubt, Measurement }
-import ./machine { Percent, Speedup, Usage }
+import ./machine { Percent, Speedups, Usage }
 import ./workloads { RoutineId }
 
 // A round tries each multiple of `step` percent, until it has `trials` for each. To take part, a
@@ -78,10 +78,10 @@ pub fn profile(bench: Bench) -> Profile {
 }
 
 // A profile never lowers a cost. The gains would be the same, so no report would show it.
-fn observe_virtually(bench: Bench, trial: Int, speedup: Speedup?) -> Details {
-  proved require if speedup is some(tried) { tried.method == :virtual }
+fn observe_virtually(bench: Bench, trial: Int, speedups: Speedups?) -> Details {
+  proved require if speedups is some(tried) { tried.method == :virtual }
 
-  bench.observe(trial, speedup)
+  bench.observe(trial, speedups)
 }
 
 fn Study.run_round(edit self, bench: Bench, round: Round, routines: [RoutineId]) {
@@ -94,7 +94,8 @@ fn Study.run_round(edit self, bench: Bench, round: Round, routines: [RoutineId])
   }
 
   measured = parallel.map(plan, ((routine, percent, trial)) => {
-    observe_virtually(bench, trial, Speedup { routine, percent, method: :virtual }).measurement
+    speedups = Speedups.only(bench.workload, routine, percent, :virtual)
+    observe_virtually(bench, trial, speedups).measurement
   })
 
   for i, (routine, percent, _) in plan {

@@ -60,7 +60,7 @@ test "each point pools its trials, and pairs each with the baseline that has its
   expect found.curves.map(curve => curve.experiments / curve.points.size) == counts
   for rank, curve in found.curves {
     for point in curve.points {
-      speedup = Speedup { routine: curve.routine, percent: point.percent, method: :real }
+      speedup = Speedups.only(bench.workload, curve.routine, point.percent, :real)
       trials = List.filled_by(counts[rank], trial => Trial {
         baseline: baselines[trial],
         sped_up: bench.measure(trial, speedup),
@@ -129,7 +129,7 @@ test "every routine has a curve, and nothing is predicted from too few jobs" (
   var is_any_short = short_baselines
   for curve in found.curves {
     for point in curve.points {
-      speedup = Speedup { routine: curve.routine, percent: point.percent, method: :real }
+      speedup = Speedups.only(bench.workload, curve.routine, point.percent, :real)
       trials = curve.experiments / curve.points.size
       is_short = trials.any_below(trial => bench.measure(trial, speedup).jobs < 10)
       expect (point.estimate is none) == (short_baselines or is_short)

@@ -5,7 +5,7 @@ import unicode
 import ./checks { Check }
 import ./estimates { Estimate }
 import ./experiments { Bench, Details, Doubt, Measurement }
-import ./machine { Speedup, Usage }
+import ./machine { Speedups, Usage }
 import ./profiler { Curve, Profile }
 
 // An ordinary profile, with the busiest routine first.
@@ -26,7 +26,7 @@ pub fn busy_profile(bench: Bench, details: Details) -> Text {
 }
 
 // One experiment's arithmetic, and what became of its delays in each thread.
-pub fn experiment(bench: Bench, speedup: Speedup, details: Details) -> Text {
+pub fn experiment(bench: Bench, speedups: Speedups, details: Details) -> Text {
   measurement = details.measurement
   subtraction = named_numbers([
     ["cycles on the clock", measurement.elapsed.with_commas()],
@@ -46,7 +46,7 @@ pub fn experiment(bench: Bench, speedup: Speedup, details: Details) -> Text {
   }
 
   """
-    Experiment: {bench.describe(speedup)}
+    Experiment: {bench.describe(speedups)}
 
     {subtraction}
     {outcome(bench, measurement)}
@@ -55,7 +55,7 @@ pub fn experiment(bench: Bench, speedup: Speedup, details: Details) -> Text {
     """
 }
 
-pub fn check(bench: Bench, speedup: Speedup, checked: Check) -> Text {
+pub fn check(bench: Bench, speedups: Speedups, checked: Check) -> Text {
   real_length = bench.length * checks.length_factor
   rows: List<List<Text>> = [
     [
@@ -78,7 +78,7 @@ pub fn check(bench: Bench, speedup: Speedup, checked: Check) -> Text {
   }
 
   """
-    Throughput with {bench.describe(speedup)}
+    Throughput with {bench.describe(speedups)}
 
     {unicode.format_table(rows, [:left, :right])}
     {conclusion}

@@ -25,7 +25,7 @@ test "every report names the queues that hadn't settled" {
     """)
   bench = Bench { workload, length: 2000, patience: 0 }
   routine = RoutineId.at(workload.routines, 0)
-  speedup = Speedup { routine, percent: 50, method: :virtual }
+  speedup = Speedups.only(workload, routine, 50, :virtual)
 
   expect busy_profile(bench, bench.observe(0, none))
     .starts_with("200 jobs in 2,000 cycles: inconclusive (queues q, r hadn't settled)\n")
@@ -33,7 +33,7 @@ test "every report names the queues that hadn't settled" {
     .contains("400 jobs in 2,000 cycles: inconclusive (queues q, r hadn't settled)\n")
   expect causal_profile(bench, profiler.profile(bench))
     .starts_with("Inconclusive: queues q, r hadn't settled.\n\nBaseline: inconclusive\n")
-  expect check(bench, speedup, checks.check(bench, routine, 50)) == """
+  expect check(bench, speedup, checks.check(bench, speedup.percents)) == """
     Throughput with make sped up by 50%
 
     predicted  inconclusive  24 runs of 2,000 cycles, delaying the other threads
@@ -68,7 +68,7 @@ test "an inconclusive profile or check suggests more cycles, unless it names a q
   threads = List.filled_by(each(0..=2), i => Doubt.too_few_laps(GroupId.at(workload.groups, i)))
   doubts = queues + threads
 
-  speedup = Speedup { routine: RoutineId.at(workload.routines, 0), percent: 50, method: :virtual }
+  speedup = Speedups.only(workload, RoutineId.at(workload.routines, 0), 50, :virtual)
   for text in [
     causal_profile(bench, Profile { ..profiler.profile(bench), doubts }),
     check(bench, speedup, Check { predicted: none, real: none, doubts }),

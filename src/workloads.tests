@@ -1,5 +1,5 @@
 import random
-import ./machine { Machine, Speedup }
+import ./machine { Machine, Speedups }
 import ./samples
 
 // Each text has the steps of one more thread, beside a worker that uses the lock l.
@@ -21,8 +21,8 @@ test "a thread can affect the jobs through a chain of others, or through the cor
   expect influential_among(["", ""], cores: 2) == [0, 1, 2]
 }
 
-fn jobs_done(workload: Workload, speedup: Speedup?) -> Int {
-  var machine = Machine.new(workload, 1, speedup)
+fn jobs_done(workload: Workload, speedups: Speedups?) -> Int {
+  var machine = Machine.new(workload, 1, speedups)
   machine.run_until(1000)
   machine.reading().jobs
 }
@@ -44,7 +44,7 @@ test "the speed of a thread that isn't influential never changes the jobs" (seed
   influential = workload.influential_groups()
   for i in 0..5 {
     if influential.has(GroupId.at(workload.groups, i)) { continue }
-    speedup = Speedup { routine: RoutineId.at(workload.routines, i), percent: 80, method: :real }
-    expect jobs_done(workload, speedup) == jobs_done(workload, none)
+    speedups = Speedups.only(workload, RoutineId.at(workload.routines, i), 80, :real)
+    expect jobs_done(workload, speedups) == jobs_done(workload, none)
   }
 }
