@@ -4,10 +4,11 @@ import io
 import system
 import ./checks
 import ./experiments { Bench, Deadlock }
-import ./machine { Percent, Speedups }
+import ./machine { Percent, PercentOrZero, Speedups }
 import ./parser
 import ./profiler
 import ./report
+import ./workloads { Workload }
 
 const max_file_bytes = 10_000_000
 
@@ -24,17 +25,20 @@ data Options {
 }
 
 type Command =
-  | profile(file: cli.File)  // chart predicted throughput against speedups for each routine
+  | profile(file: cli.File)  // chart predicted throughput against speedup for each routine
   | run(file: cli.File)      // show the throughput and the busiest routines
   // run one experiment, and show its delays
-  | experiment(file: cli.File, routine: Text, percent: Percent)
-  // predict one speedup, and compare that with really lowering the costs
-  | check(file: cli.File, routine: Text, percent: Percent)
+  | experiment(file: cli.File, routine: Text, percent: Percent, MoreSpeedups)
+  // predict what the speedups gain together, and compare that with really lowering the costs
+  | check(file: cli.File, routine: Text, percent: Percent, MoreSpeedups)
+
+data MoreSpeedups { words: List<Text> }
 
 type Length = Int where 1 <= it <= experiments.length_limit
 type JobCount = Int where it >= 1
 
 Options is cli.Cli { command as "COMMAND" }
+MoreSpeedups is cli.Cli { words as "ROUTINE PERCENT" }
 
 data BadInput { message: Text }
 
@@ -48,31 +52,59 @@ table Exit    | code: u8 {
 
 data Answer { output: Text, warning: Text?, exit: Exit = :success }
 
-fn load(file: cli.File, options: Options) -> Bench {
+fn load(file: cli.File) -> Workload {
   text = io.read_text(file.path(), max_file_bytes) catch e {
     fail BadInput { message: e.unquoted().text() }
   }
 
-  workload = parser.parse(text) catch e {
+  parser.parse(text) catch e {
     place = if e.line is some(line) { "{file.text()}:{line}" } else { "{file.text()}" }
     fail BadInput { message: "{place}: {e.message}" }
   }
+}
 
+fn set_up_bench(take workload: Workload, options: Options) -> Bench {
   length = options.cycles else experiments.choose_length(workload, options.seed, options.min_jobs)
   patience: Int? = if options.cycles is none { experiments.settling_calls } else { none }
   Bench { workload, length, seed: options.seed, min_jobs: options.min_jobs, patience }
 }
 
-fn virtual_speedup(bench: Bench, name: Str, percent: Percent) -> Speedups {
-  routine = bench.workload.find_routine(name)
-    else fail BadInput { message: "the program has no routine named {name}" }
-  Speedups.only(bench.workload, routine, percent, :virtual)
+// Reads words such as `decode 30 filter 50`, and returns each routine's number, if it was given
+// one.
+fn read_pairs(
+  workload: Workload,
+  words: [Text],
+  expected: Str,
+  allowed: fn(Int) -> PercentOrZero?,
+) -> List<PercentOrZero?> {
+  var numbers: List<PercentOrZero?> = List.filled(workload.routines.size, none)
+  for pair in words.chunks(2) {
+    name = pair[0]
+    routine = workload.find_routine(name)
+      else fail BadInput { message: "the program has no routine named {name}" }
+    if numbers[Int(routine)] is not none { fail BadInput { message: "{name} is named twice" } }
+
+    if pair.get(1)?.to_int() is some(number) and allowed(number) is some(percent) {
+      numbers[Int(routine)] = percent
+    } else {
+      fail BadInput { message: "{name} has to be followed by {expected}" }
+    }
+  }
+
+  numbers
+}
+
+fn read_speedups(workload: Workload, name: Str, percent: Percent, more: MoreSpeedups) -> Speedups {
+  first: List<Text> = [name, "{percent}"]
+  expected = "its speedup, a whole percent from 1 to 99"
+  given = read_pairs(workload, first + more.words, expected, number => Percent.of(number))
+  Speedups { percents: given.map(number => number else 0), method: :virtual }
 }
 
 fn carry_out(options: Options) -> Answer {
   match options.command {
     :profile(file) => {
-      bench = load(file, options)
+      bench = set_up_bench(load(file), options)
       profile = profiler.profile(bench)
       Answer {
         output: report.causal_profile(bench, profile),
@@ -80,25 +112,27 @@ fn carry_out(options: Options) -> Answer {
       }
     }
     :run(file) => {
-      bench = load(file, options)
+      bench = set_up_bench(load(file), options)
       details = bench.observe(0, none)
       Answer {
         output: report.busy_profile(bench, details),
         warning: report.warning(bench, details.measurement.warnings),
       }
     }
-    :experiment(file, routine, percent) => {
-      bench = load(file, options)
-      speedups = virtual_speedup(bench, routine, percent)
+    :experiment(file, routine, percent, more) => {
+      workload = load(file)
+      speedups = read_speedups(workload, routine, percent, more)
+      bench = set_up_bench(workload, options)
       details = bench.observe(0, speedups)
       Answer {
         output: report.experiment(bench, speedups, details),
         warning: report.warning(bench, details.measurement.warnings),
       }
     }
-    :check(file, routine, percent) => {
-      bench = load(file, options)
-      speedups = virtual_speedup(bench, routine, percent)
+    :check(file, routine, percent, more) => {
+      workload = load(file)
+      speedups = read_speedups(workload, routine, percent, more)
+      bench = set_up_bench(workload, options)
       checked = checks.check(bench, speedups.percents)
       Answer {
         output: report.check(bench, speedups, checked),

@@ -272,6 +272,69 @@ test "check compares a prediction with the real thing" with scenarios {
   })
 }
 
+test "experiment applies several speedups, and lists them in the file's order" with scenarios {
+  cheap = """
+    cores 2; routine a 3; routine b 7; routine c 2; lock l
+    thread t 2; run a; acquire l; run b; release l; done
+    thread u; acquire l; run c; release l; run a
+    """.replace(";", "\n")
+  expect output_for(cheap, "experiment program b 30 a 50 --cycles 2000") == """
+    Experiment: a sped up by 50%, b sped up by 30%
+
+    cycles on the clock   3,471
+    less inserted delays  1,471
+    effective cycles      2,000
+
+    339 jobs in 2,000 cycles: 169,500 jobs per million cycles
+
+    thread  inserted  paused for  sat through blocked
+    t 1          608         608                  255
+    t 2          610         253                  608
+    u            253         610                  608
+
+    """
+}
+
+// Each of the first three stages can do a job every 1,000 cycles.
+const tuned = """
+  cores 8; routine decode 1000; routine filter 3000; routine encode 2000; routine save 100
+  routine unused 50; queue a 4; queue b 4; queue c 4
+  thread decoder; run decode; push a
+  thread filterer 3; pop a; run filter; push b
+  thread encoder 2; pop b; run encode; push c
+  thread saver; pop c; run save; done
+  """.replace(";", "\n")
+
+test "check lowers the costs of several routines together" with scenarios {
+  expect output_for(tuned, "check program decode 20 filter 20 encode 50") == """
+    Throughput with decode sped up by 20%, filter sped up by 20%, encode sped up by 50%
+
+    predicted  +25.0% ±0.1  24 runs of 5,000,000 cycles, delaying the other threads
+    real       +25.0% ±0.1  8 runs of 50,000,000 cycles, with their costs lowered
+
+    Confirmed: they agree, within their margins of error.
+
+    """
+}
+
+test "a bad pair is refused, with the reason" with scenarios {
+  command = "{each("experiment", "check")} program decode 20"
+  expect result_for(tuned, "{command} flter 20")
+    == refusal(2, "the program has no routine named flter")
+  expect result_for(tuned, "{command} filter 20 decode 20") == refusal(2, "decode is named twice")
+  for number in ["", "0", "100", "-5", "2.5", "20%", "encode 20", "99999999999999999999"] {
+    expect result_for(tuned, "{command} filter {number}")
+      == refusal(2, "filter has to be followed by its speedup, a whole percent from 1 to 99")
+  }
+}
+
+test "a deadlock lists every speedup, but a bad pair is refused first" with scenarios {
+  program = "cores 1\nroutine a 1\nroutine b 1\nqueue q 1\nthread t\nrun a\npop q\ndone"
+  expect result_for(program, "experiment program b 99 a 1 --cycles 9")
+    == refusal(3, "deadlock with a sped up by 1%, b sped up by 99%: t is stuck at `pop q`")
+  expect result_for(program, "check program a 5 a 5") == refusal(2, "a is named twice")
+}
+
 test "without --cycles, the rate is the one that lasts once the queue is full" with scenarios {
   program = logger(each(1024, 2048, 4096, 8192))
   expect output_for(program, each("run program", "experiment program handle 30"))

@@ -57,6 +57,7 @@ pub fn experiment(bench: Bench, speedups: Speedups, details: Details) -> Text {
 
 pub fn check(bench: Bench, speedups: Speedups, checked: Check) -> Text {
   real_length = bench.length * checks.length_factor
+  whose = if speedups.percents.count(percent => percent > 0) == 1 { "its" } else { "their" }
   rows: List<List<Text>> = [
     [
       "predicted",
@@ -66,7 +67,7 @@ pub fn check(bench: Bench, speedups: Speedups, checked: Check) -> Text {
     [
       "real",
       gain_or_label(bench, checked.real, checked.doubts),
-      "{checks.real_trials} runs of {counted(real_length, "cycle")}, with its costs lowered",
+      "{checks.real_trials} runs of {counted(real_length, "cycle")}, with {whose} costs lowered",
     ],
   ]
 
