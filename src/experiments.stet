@@ -70,7 +70,7 @@ pub fn warnings_in(measurements: [Measurement]) -> List<Doubt> {
 }
 
 // Lists queues and then threads, in the file's order.
-fn once_each(doubts: [Doubt]) -> List<Doubt> {
+pub fn once_each(doubts: [Doubt]) -> List<Doubt> {
   Set.of(doubts).keys().sorted_by(doubt => match doubt {
     :unsettled(queue) => (0, Int(queue))
     :too_few_laps(group) => (1, Int(group))
@@ -86,6 +86,13 @@ pub fn Measurement.throughput(self, min_jobs: Int) -> F64? {
 
   if @jobs < min_jobs or not @doubts.is_empty() { return none }
   1e6 * F64(@jobs) / F64(@effective())
+}
+
+// Returns none if any experiment is inconclusive.
+pub fn mean_throughput(measurements: [Measurement], min_jobs: Int) -> F64? {
+  var total = 0.0
+  for measurement in measurements { total += try measurement.throughput(min_jobs) }
+  total / F64(measurements.size)
 }
 
 // Experiments with the same trial number draw the same random numbers, so they differ only by their

@@ -104,9 +104,7 @@ fn Study.run_round(edit self, bench: Bench, round: Round, routines: [RoutineId])
 }
 
 fn Study.baseline(self, bench: Bench) -> F64? {
-  var total = 0.0
-  for measurement in @baselines { total += try measurement.throughput(bench.min_jobs) }
-  total / F64(@baselines.size)
+  experiments.mean_throughput(@baselines, bench.min_jobs)
 }
 
 fn Study.curve(self, bench: Bench, routine: RoutineId) -> Curve {
