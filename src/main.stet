@@ -6,11 +6,13 @@ import ./checks
 import ./experiments { Bench, Deadlock }
 import ./machine { Percent, PercentOrZero, Speedups }
 import ./parser
+import ./planner { Gain, Limit }
 import ./profiler
 import ./report
 import ./workloads { Workload }
 
 const max_file_bytes = 10_000_000
+const default_limit = 90
 
 // No file is read past the limit that README.md gives, so an endless one can't use up the memory.
 claim before io.read_text(_, max_bytes) { max_bytes == 10_000_000 }
@@ -21,8 +23,10 @@ data Options {
   cycles: Length?,  // measure N cycles in each experiment, whether or not the queues have settled
   min_jobs: JobCount = 100,  // an experiment with fewer jobs is inconclusive
   seed: Int = 1,  // seed the random numbers
+  // for plan: the LIMIT of every other routine (0 to 90, a multiple of 10) (90 by default)
+  limit: Limit?,
   command: Command,
-}
+} where limit is none or command is :plan(_, _, _), "--limit only goes with plan"
 
 type Command =
   | profile(file: cli.File)  // chart predicted throughput against speedup for each routine
@@ -31,20 +35,25 @@ type Command =
   | experiment(file: cli.File, routine: Text, percent: Percent, MoreSpeedups)
   // predict what the speedups gain together, and compare that with really lowering the costs
   | check(file: cli.File, routine: Text, percent: Percent, MoreSpeedups)
+  // find speedups that raise the throughput by GAIN percent, each at most its routine's LIMIT
+  | plan(file: cli.File, gain: Gain, Limits)
 
 data MoreSpeedups { words: List<Text> }
+data Limits { words: List<Text> }
 
 type Length = Int where 1 <= it <= experiments.length_limit
 type JobCount = Int where it >= 1
 
 Options is cli.Cli { command as "COMMAND" }
 MoreSpeedups is cli.Cli { words as "ROUTINE PERCENT" }
+Limits is cli.Cli { words as "ROUTINE LIMIT" }
 
 data BadInput { message: Text }
 
 table Exit    | code: u8 {
   success     | 0
   unconfirmed | 1
+  no_plan     | 1
   bad_input   | 2
   deadlock    | 3
   output_lost | 4
@@ -101,6 +110,12 @@ fn read_speedups(workload: Workload, name: Str, percent: Percent, more: MoreSpee
   Speedups { percents: given.map(number => number else 0), method: :virtual }
 }
 
+fn read_limits(workload: Workload, limits: Limits, otherwise: Limit) -> List<PercentOrZero> {
+  expected = "its limit, a multiple of 10 from 0 to 90"
+  given = read_pairs(workload, limits.words, expected, number => Limit.of(number))
+  given.map(number => number else otherwise)
+}
+
 fn carry_out(options: Options) -> Answer {
   match options.command {
     :profile(file) => {
@@ -138,6 +153,17 @@ fn carry_out(options: Options) -> Answer {
         output: report.check(bench, speedups, checked),
         warning: report.warning(bench, checked.warnings),
         exit: if checked.verdict() == :confirmed { :success } else { :unconfirmed },
+      }
+    }
+    :plan(file, gain, pairs) => {
+      workload = load(file)
+      limits = read_limits(workload, pairs, options.limit else default_limit)
+      bench = set_up_bench(workload, options)
+      search = planner.search(bench, gain, limits)
+      Answer {
+        output: report.plan(bench, gain, search.outcome),
+        warning: report.warning(bench, search.warnings),
+        exit: if search.outcome is :found(_) { :success } else { :no_plan },
       }
     }
   }

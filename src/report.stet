@@ -6,6 +6,7 @@ import ./checks { Check }
 import ./estimates { Estimate }
 import ./experiments { Bench, Details, Doubt, Measurement }
 import ./machine { Speedups, Usage }
+import ./planner { Gain, Outcome, Plan }
 import ./profiler { Curve, Profile }
 
 // An ordinary profile, with the busiest routine first.
@@ -74,8 +75,7 @@ pub fn check(bench: Bench, speedups: Speedups, checked: Check) -> Text {
   conclusion = match checked.verdict() {
     :confirmed => "Confirmed: they agree, within their margins of error."
     :refuted => "Refuted: they differ by more than their margins of error. Try more --cycles."
-    :inconclusive if not checked.doubts.is_empty() => doubtful_conclusion(bench, checked.doubts)
-    :inconclusive => "Inconclusive: too few jobs were completed. Try more --cycles."
+    :inconclusive => why_inconclusive(bench, checked.doubts)
   }
 
   """
@@ -83,6 +83,39 @@ pub fn check(bench: Bench, speedups: Speedups, checked: Check) -> Text {
 
     {unicode.format_table(rows, [:left, :right])}
     {conclusion}
+
+    """
+}
+
+// A plan, or one line that says why there's none.
+pub fn plan(bench: Bench, wanted: Gain, searched: Outcome) -> Text {
+  match searched {
+    :found(found) => found_plan(bench, wanted, found)
+    :out_of_reach(estimate) =>
+      "No plan found: with every routine at its limit, the gain is {gain_and_margin(estimate)}.\n"
+    :inconclusive(why) => "{why_inconclusive(bench, why.doubts)}\n"
+  }
+}
+
+fn found_plan(bench: Bench, wanted: Gain, found: Plan) -> Text {
+  var rows: List<List<Text>> = [["routine", "speedup", "gain without it"]]
+  var pairs = List<Text>()
+  for routine, percent in found.percents {
+    if percent == 0 { continue }
+    name = bench.workload.routines[routine].name
+    without = found.without[routine] else panic("the routine is in the plan")
+    rows.push([name, "{percent}%", signed_percent(without.gain)])
+    pairs.push("{name} {percent}")
+  }
+
+  planned = found.baseline * (1.0 + found.estimate.gain)
+  """
+    To gain {wanted}%, speed up {counted(pairs.size, "routine")}.
+
+    {named_numbers(rows)}
+    Baseline: {rate(found.baseline)} {rate_unit}
+    Planned: {rate(planned)} {rate_unit}, {gain_and_margin(found.estimate)}
+    Pairs for check: {pairs.join(" ")}
 
     """
 }
@@ -109,6 +142,14 @@ fn outcome(bench: Bench, measurement: Measurement) -> Text {
 // may or may not be why, so the reason is left to the report's conclusion.
 fn inconclusive(bench: Bench, doubts: [Doubt]) -> Text {
   if doubts.is_empty() { "inconclusive ({too_few(bench)})" } else { "inconclusive" }
+}
+
+fn why_inconclusive(bench: Bench, doubts: [Doubt]) -> Text {
+  if doubts.is_empty() {
+    return "Inconclusive: too few jobs were completed. Try more --cycles."
+  }
+
+  doubtful_conclusion(bench, doubts)
 }
 
 // Longer experiments answer for a slow thread, but a queue has already been waited for.
@@ -146,7 +187,11 @@ fn too_few(bench: Bench) -> Text { "fewer than {counted(bench.min_jobs, "job")}"
 
 fn gain_or_label(bench: Bench, estimate: Estimate?, doubts: [Doubt]) -> Text {
   found = estimate else return inconclusive(bench, doubts)
-  "{signed_percent(found.gain)} {margin(found)}"
+  gain_and_margin(found)
+}
+
+fn gain_and_margin(estimate: Estimate) -> Text {
+  "{signed_percent(estimate.gain)} {margin(estimate)}"
 }
 
 fn signed_percent(gain: F64) -> Text {

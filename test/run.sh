@@ -42,7 +42,8 @@ expect_lost() {
 if [ -w /dev/full ]; then
   for command in profile run; do expect_lost $command "$examples/weather.txt"; done
   for command in experiment check; do expect_lost $command "$examples/weather.txt" draw_map 50; done
-  for command in '' profile run experiment check; do
+  for gain in 5 900; do expect_lost plan "$examples/weather.txt" $gain --cycles 2000000; done
+  for command in '' profile run experiment check plan; do
     expect_lost $command --help
     expect_lost $command -h
     expect_lost help $command
@@ -54,3 +55,6 @@ expect_text err 'no such file or folder'
 
 expect_exit 0 "$PROGRAM" --help
 expect_text out usage
+expect_text out 'check FILE ROUTINE PERCENT [ROUTINE PERCENT...]'
+expect_text out 'plan FILE GAIN [ROUTINE LIMIT...]'
+expect_text out '--limit N'

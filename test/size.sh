@@ -15,7 +15,7 @@ cat full | expect_exit 0 "$PROGRAM" run /dev/stdin
 expect_text out '100,000 jobs per million cycles'
 
 padded 10000001 > over
-for command in 'profile over' 'run over' 'experiment over a 50' 'check over a 50'; do
+for command in 'profile over' 'run over' 'experiment over a 50' 'check over a 50' 'plan over 20'; do
   expect_exit 2 "$PROGRAM" $command
   expect_text err 'whatif: over: '
   expect_text err 'too large'
