@@ -663,6 +663,43 @@ test "a profile warns of a thread that's only too slow in the baselines" with sc
   expect output_for(program, "profile program --cycles 900").starts_with("Inconclusive: ")
 }
 
+test "a warning follows each of plan's three reports" with scenarios {
+  (arguments, exit_code, start) = each(
+    ("20", 0, "To gain 20%"),
+    ("900", 1, "No plan found"),
+    ("20 --min-jobs 500", 1, "Inconclusive: too few jobs"),
+  )
+  ran = result_for(producing(20, 30), "plan program {arguments} --cycles 4000")
+  expect ran.exit_code == exit_code and ran.stdout.starts_with(start)
+  expect ran.stderr == "whatif: warning: queue q hadn't settled, so these rates may not last\n"
+}
+
+test "plan warns of a queue that only filled in sets that it passed over" with scenarios {
+  program = balanced.replace("items 1", "items 1000000")
+  expect output_for(program, "check program make 20 use 20 --cycles 4000").contains("Confirmed")
+  expect result_for(program, "plan program 900 --cycles 4000").stderr == ""
+
+  ran = result_for(program, "plan program 20 --cycles 4000")
+  expect ran.exit_code == 0 and ran.stdout.ends_with("check: make 20 use 20\n")
+  expect ran.stderr == "whatif: warning: queue items hadn't settled, so these rates may not last\n"
+}
+
+test "a deadlock in any set that plan tries ends it, with no report or warning" with scenarios {
+  // The threads only reach their locks together if b is sped up by half.
+  program = """
+    cores 2; routine a 100; routine b 200; routine c 10; lock x; lock y; barrier end
+    thread one; run a; acquire x; run c; acquire y; release y; release x; wait end; done
+    thread two; run b; acquire y; run c; acquire x; release x; release y; wait end
+    """.replace(";", "\n")
+  options = "b 90 --limit 0 --cycles 2000 --min-jobs 1"
+  stopped_short = result_for(program, "plan program 10 {options}")
+  expect stopped_short.exit_code == 0 and stopped_short.stderr.contains("warning: threads one, two")
+  expect result_for(program, "plan program 50 {options}") == refusal(
+    3,
+    "deadlock with b sped up by 50%: one is stuck at `acquire y`; two is stuck at `acquire x`",
+  )
+}
+
 test "a program with no queue has nothing to wait for" with scenarios {
   expect output_for("cores 1\nroutine a 10\nthread t\nrun a\ndone\n", "run program") == """
     5,000 jobs in 50,000 cycles: 100,000 jobs per million cycles

@@ -57,7 +57,7 @@ test "a report names the threads that made too few laps, after any queues" {
   )
 }
 
-test "an inconclusive profile or check suggests more cycles, unless it names a queue" {
+test "an inconclusive profile, check or plan suggests more cycles, unless it names a queue" {
   workload = samples.parse("""
     cores 2; routine a 10; queue q 1; queue r 1
     thread t; run a; push q; push r; done
@@ -72,6 +72,7 @@ test "an inconclusive profile or check suggests more cycles, unless it names a q
   for text in [
     causal_profile(bench, Profile { ..profiler.profile(bench), doubts }),
     check(bench, speedup, Check { predicted: none, real: none, doubts }),
+    plan(bench, 20, :inconclusive(planner.Inconclusive { doubts })),
   ] {
     expect text.lines().first_where(line => line.starts_with("Inconclusive: ")) is some(line)
       and line.ends_with(". Try more --cycles.") == queues.is_empty()
