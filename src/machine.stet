@@ -289,6 +289,11 @@ fn Thread.saving(edit self, routine: RoutineId, cost: Int, percent: PercentOrZer
     100 * result + @carried(routine) == cost * percent + (old self).carried(routine)
   }
 
+  // No other routine gets any of it.
+  claim every other: RoutineId {
+    other == routine or @carried(other) == (old self).carried(other)
+  }
+
   edit carried = @saved_hundredths.get_or_insert(routine, 0)
   hundredths = cost * percent + carried
   carried = hundredths % 100

@@ -1,4 +1,6 @@
 // Searches for speedups that together reach a wanted gain, by the steps that README.md gives.
+part plan_rules
+
 import parallel
 import ./checks
 import ./estimates { Estimate, Trial }
@@ -36,6 +38,10 @@ type Predictor { bench: Bench, baselines: List<Measurement> }
 
 // There's a limit for each routine.
 pub fn search(bench: Bench, wanted: Gain, limits: [PercentOrZero]) -> Search {
+  claim if succeeds and result.outcome is :found(plan) {
+    Predictor.new(bench).approves(plan, wanted, limits)
+  }
+
   predictor = Predictor.new(bench)
   var warnings = List<Doubt>()
   outcome = predictor.follow_steps(wanted, limits, edit warnings) catch Inconclusive(why) {
@@ -56,8 +62,14 @@ fn Predictor.follow_steps(
   limits: [PercentOrZero],
   edit warnings: List<Doubt>,
 ) -> Outcome {
+  claim if succeeds and result is :found(plan) { @approves(plan, wanted, limits) }
+
   var percents = List.filled(limits.size, PercentOrZero(0))
-  for routine in @bench.workload.called_routines() { percents[Int(routine)] = limits[Int(routine)] }
+  for routine in @bench.workload.called_routines() {
+    invariant is_within(percents, limits)
+
+    percents[Int(routine)] = limits[Int(routine)]
+  }
 
   at_limits = @predict(percents, edit warnings)
   if not reaches(at_limits, wanted) { return :out_of_reach(at_limits) }
@@ -73,12 +85,24 @@ fn Predictor.lower_all(
   wanted: Gain,
   edit warnings: List<Doubt>,
 ) -> List<PercentOrZero> {
+  proved require @is_enough(start, wanted)
+  claim if succeeds {
+    @is_enough(result, wanted) and is_within(result, start) and @wastes_nothing(result, wanted)
+  }
+
   usage = @bench.observe(0, none).usage
   least_busy_first = List.filled_by(start.size, i => i).sorted_by(i => usage[i].cycles)
   var percents = copy start
   loop {
+    invariant @is_enough(percents, wanted) and is_within(percents, start)
+
     before = copy percents
-    for routine in least_busy_first {
+    for at, routine in least_busy_first {
+      invariant @is_enough(percents, wanted) and is_within(percents, before)
+      invariant if percents == before {
+        every done in least_busy_first[..at] { @needs_all_of(before, done, wanted) }
+      }
+
       percents[routine] = @least_needed(percents, routine, wanted, edit warnings)
     }
 
@@ -94,7 +118,21 @@ fn Predictor.least_needed(
   wanted: Gain,
   edit warnings: List<Doubt>,
 ) -> PercentOrZero {
+  claim if succeeds {
+    if result == percents[routine] {
+      @needs_all_of(percents, routine, wanted)
+    } else {
+      result < percents[routine] and @is_enough(changed(percents, routine, result), wanted)
+    }
+  }
+
   for percent in 0..percents[routine] by step {
+    invariant every lower: PercentOrZero {
+      if lower < percent and lower % 10 == 0 {
+        @falls_short(changed(percents, routine, lower), wanted)
+      }
+    }
+
     estimate = @predict(changed(percents, routine, percent), edit warnings)
     if reaches(estimate, wanted) { return percent }
   }
@@ -104,6 +142,12 @@ fn Predictor.least_needed(
 
 // The search has already tried each of these sets, so they can't bring up anything new.
 fn Predictor.plan_of(self, percents: [PercentOrZero], edit warnings: List<Doubt>) -> Plan {
+  claim if succeeds {
+    result.percents == percents
+      and @prediction(percents) is some(found)
+      and identical(found, result.estimate)
+  }
+
   estimate = @predict(percents, edit warnings)
   var without: List<Estimate?> = List.filled(percents.size, none)
   for routine, percent in percents {
@@ -119,6 +163,10 @@ fn Predictor.plan_of(self, percents: [PercentOrZero], edit warnings: List<Doubt>
 
 // An inconclusive prediction fails, which ends the search.
 fn Predictor.predict(self, percents: [PercentOrZero], edit warnings: List<Doubt>) -> Estimate {
+  claim if succeeds {
+    @prediction(percents) is some(found) and identical(found, result)
+  }
+
   trials = @trials(percents)
   measurements = trials.flat_map(trial => [trial.baseline, trial.sped_up])
   warnings = experiments.once_each(warnings + experiments.warnings_in(measurements))
@@ -127,6 +175,14 @@ fn Predictor.predict(self, percents: [PercentOrZero], edit warnings: List<Doubt>
 }
 
 fn Predictor.trials(self, percents: [PercentOrZero]) -> List<Trial> {
+  claim if succeeds { result.size == 24 }
+  claim if succeeds {
+    every i, trial in result {
+      trial.baseline == @baselines[i]
+        and @bench.measure(i, Speedups { percents, method: :virtual }) returns trial.sped_up
+    }
+  }
+
   speedups = Speedups { percents, method: :virtual }
   parallel.filled_by(checks.predicted_trials, trial => Trial {
     baseline: @baselines[trial],
@@ -137,6 +193,11 @@ fn Predictor.trials(self, percents: [PercentOrZero]) -> List<Trial> {
 fn reaches(estimate: Estimate, wanted: Gain) -> Bool { estimate.low() >= F64(wanted) / 100.0 }
 
 fn changed(percents: [PercentOrZero], routine: Int, percent: PercentOrZero) -> List<PercentOrZero> {
+  claim result.size == percents.size
+  claim every i, each in result {
+    each == if i == routine { percent } else { percents[i] }
+  }
+
   var others = copy percents
   others[routine] = percent
   others
