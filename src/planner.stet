@@ -52,6 +52,11 @@ pub fn search(bench: Bench, wanted: Gain, limits: [PercentOrZero]) -> Search {
 }
 
 fn Predictor.new(bench: Bench) -> Predictor {
+  claim if succeeds { result.bench == bench }
+  claim if succeeds {
+    every trial, baseline in result.baselines { bench.measure(trial, none) returns baseline }
+  }
+
   baselines = parallel.filled_by(checks.predicted_trials, trial => bench.measure(trial, none))
   Predictor { bench, baselines }
 }
