@@ -284,7 +284,7 @@ spec fn Thread.carried(self, routine: RoutineId) -> Int { @saved_hundredths.get(
 
 // Carries the fraction of a cycle over to the routine's next call, so that a cheap one gets faster
 // too.
-fn Thread.saving(edit self, routine: RoutineId, cost: Int, percent: PercentOrZero) -> Int {
+inline fn Thread.saving(edit self, routine: RoutineId, cost: Int, percent: PercentOrZero) -> Int {
   claim if cost >= 0 {
     100 * result + @carried(routine) == cost * percent + (old self).carried(routine)
   }
