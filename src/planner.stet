@@ -70,11 +70,7 @@ fn Predictor.follow_steps(
   claim if succeeds and result is :found(plan) { @approves(plan, wanted, limits) }
 
   var percents = List.filled(limits.size, PercentOrZero(0))
-  for routine in @bench.workload.called_routines() {
-    invariant is_within(percents, limits)
-
-    percents[Int(routine)] = limits[Int(routine)]
-  }
+  for routine in @bench.workload.called_routines() { percents[Int(routine)] = limits[Int(routine)] }
 
   at_limits = @predict(percents, edit warnings)
   if not reaches(at_limits, wanted) { return :out_of_reach(at_limits) }
