@@ -19,6 +19,8 @@ None.
 10. A printed plan reaches the wanted gain, within the user's limits, and wastes nothing: lowering any
     one of its speedups to a smaller multiple of 10, or to nothing, would miss.
 11. No plan rests on an inconclusive experiment.
+12. A sleeping thread uses no core and no busy cycles.
+13. Every sleep ends, and is never itself reported as a deadlock.
 
 ## Other rules that a user would notice
 - Waiting for a core counts as being blocked.
@@ -26,11 +28,19 @@ None.
   There it gives way to any thread that's waiting for a core.
 - Cores, locks and queues serve waiters in order of arrival. Threads that act in the same cycle go in
   the file's order. Switching threads costs nothing.
+- A sleep blocks a thread, which keeps its locks. Like any step, it takes a core to begin. When it's
+  over, the thread takes an idle core or joins the back of the line, in its own turn of that cycle.
+  That's so even after its last step, and it may then give way at once.
+- A sleep lasts for its number of effective cycles. A delay that's inserted meanwhile holds up the
+  disk or network too, or rule 4 would break. The thread counts it as sat through, and never pauses
+  for it.
+- A sleep has the same limits as a routine's cost, and a range draws on the same random numbers, the
+  thread's own. But it has no row or chart, can't be sped up, and doesn't count as a call.
 - A speedup is from 1% to 99%. Fractions of a saved cycle carry over to the thread's next call of the
   same routine.
 - Headings, deadlock messages and plans list speedups in the file's order.
 - A mistake on the command line, such as an unknown routine, exits with 2 before anything is run, even
-  if the program would deadlock.
+  if the program would deadlock. A first pair that lacks its speedup gets "too few arguments".
 - Each experiment starts a fresh machine, and first warms up, unmeasured, for a quarter to a half of
   its length in its first round. Its speedup applies during every warm-up too.
 - Without `--cycles`, the length is the first of 1, 2, 5, 10, 20… that sees 4,000 jobs, 40 jobs for
@@ -58,5 +68,7 @@ None.
   warning covers every set that the search tried.
 - A deadlock in any run, even of only some threads or only under a speedup, ends the command with no
   report. A thread that waits on a queue that no other can serve counts as deadlocked, even if
-  that only happens while an experiment waits for the queue to fill.
-- Names have only ASCII letters, digits, `_`, `.` and `:`. Indentation doesn't matter.
+  that only happens while an experiment waits for the queue to fill. One that waits for a sleeping
+  thread doesn't, even if no thread is awake.
+- Names have only ASCII letters, digits, `_`, `.` and `:`, and can be a step's word, such as
+  `sleep`. Indentation doesn't matter.
