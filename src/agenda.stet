@@ -16,10 +16,10 @@ pub type Agenda { nodes: List<Int> } where nodes.size >= 2
   claim every at in 1..@nodes.size / 2 { holds_winner(@nodes, at) }
   claim every at in @nodes.size / 2..@nodes.size { is_entry_for(@nodes[at], at - @nodes.size / 2) }
 
-pub spec fn Agenda.thread_count(self) -> Int { @nodes.size / 2 }
+pub fn Agenda.thread_count(self) -> Int { @nodes.size / 2 }
 
 // It's none if the thread isn't on the agenda.
-pub spec fn Agenda.time_of(self, thread: Int) -> Int? {
+pub fn Agenda.time_of(self, thread: Int) -> Int? {
   if not 0 <= thread < @thread_count() { return none }
   entry = @nodes[@thread_count() + thread]
   if entry == absent { none } else { entry / thread_limit }

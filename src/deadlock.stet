@@ -13,8 +13,9 @@ pub fn Machine.deadlock(self) -> Text? {
   if places.is_empty() { none } else { places.keys().join("; ") }
 }
 
-// Supposes that each thread that isn't blocked goes on to take all of its steps, and that so does
-// each thread that this would wake. Whichever threads are still waiting after that are stuck.
+// Supposes that each thread that's running, asleep or in line for a core goes on to take all of its
+// steps, and that so does each thread that this would wake. Whichever threads are still waiting
+// after that are stuck.
 fn Machine.stuck_threads(self) -> List<Int> {
   var locks = copy @locks, queues = copy @queues, barriers = copy @barriers
   blocked = Set.of(all_waiters(locks, queues, barriers))
@@ -33,7 +34,7 @@ fn Machine.stuck_threads(self) -> List<Int> {
           barrier.members -= 1
           if barrier.waiters.size == barrier.members { move_all(edit barrier.waiters, edit live) }
         }
-        :run(_) | :acquire(_) | :done => {}
+        :run(_) | :sleep(_, _) | :acquire(_) | :done => {}
       }
     }
   }

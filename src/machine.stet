@@ -9,7 +9,7 @@ import ./agenda { Time }
 import ./delays { Account }
 import ./settling { Traffic }
 import ./timeline { Timeline }
-import ./workloads { BarrierId, LockId, QueueId, RoutineId, Step, Workload }
+import ./workloads { BarrierId, Cost, LockId, QueueId, RoutineId, Step, Workload }
 
 // It stops short of 100, since a thread could then go round forever in no time.
 pub type Percent = Int where 1 <= it <= 99
@@ -47,7 +47,7 @@ type Thread {
   laps: Int = 0,  // how often it has reached the end of its steps
   // what's left over from rounding each routine's savings down to whole cycles
   saved_hundredths: Map<RoutineId, Hundredths> = Map(),
-  // With a generator for each thread, its calls cost the same however the threads interleave.
+  // With a generator for each thread, it draws the same cycles however the threads interleave.
   rng: random.Rng,
 }
 
@@ -200,7 +200,10 @@ pub fn Machine.run_until(edit self, deadline: Time) {
   // It gets there by running the threads, and leaves none with a step that was due earlier.
   claim @timeline.is_quiet_before(deadline)
 
-  while @timeline.next_turn(deadline) is some(thread) { @take_steps(thread) }
+  while @timeline.next_turn(deadline) is some(thread) {
+    if @timeline.is_blocked(thread) { @wake(thread) } else { @take_steps(thread) }
+  }
+
   @timeline.skip_to(deadline)
 }
 
@@ -230,6 +233,10 @@ inline fn Machine.take_steps(edit self, thread: Int) {
         @threads[thread].next_step = at
         return @call(thread, routine)
       }
+      :sleep(low, high) => {
+        @threads[thread].next_step = at
+        return @sleep(thread, low, high)
+      }
       :acquire(lock) => if not @acquire(thread, lock) { break }
       :release(lock) => @release(lock)
       :push(queue) => if not @push(thread, queue) { break }
@@ -258,7 +265,7 @@ inline fn Machine.call(edit self, thread: Int, routine: RoutineId) {
 
   low = @workload.routines[routine].min_cost
   high = @workload.routines[routine].max_cost
-  var cost: Int = if low == high { low } else { @threads[thread].rng.between(low, high) }
+  var cost = @threads[thread].draw(low, high)
   var delay = 0
   if @speedups is some(speedups) and speedups.percents[Int(routine)] > 0 {
     saved = @threads[thread].saving(routine, cost, speedups.percents[Int(routine)])
@@ -272,6 +279,10 @@ inline fn Machine.call(edit self, thread: Int, routine: RoutineId) {
   usage.calls += 1
   usage.cycles += cost
   @timeline.work(thread, cost, delay)
+}
+
+inline fn Thread.draw(edit self, low: Cost, high: Cost) -> Int {
+  if low == high { low } else { @rng.between(low, high) }
 }
 
 spec fn Machine.saving_on(self, thread: Int, routine: RoutineId, cost: Int) -> Int {
@@ -298,6 +309,12 @@ inline fn Thread.saving(edit self, routine: RoutineId, cost: Int, percent: Perce
   hundredths = cost * percent + carried
   carried = hundredths % 100
   hundredths / 100
+}
+
+fn Machine.sleep(edit self, thread: Int, low: Cost, high: Cost) {
+  cycles = @threads[thread].draw(low, high)
+  @leave_core(thread)
+  @timeline.set_alarm(thread, cycles)
 }
 
 // This and the other steps that can block return whether the thread may go on.

@@ -74,6 +74,33 @@ test "costs are drawn from the whole range" {
   expect 20_000 <= machine.usage[0].cycles <= 20_002
 }
 
+test "a sleeping thread gives up its core, and keeps its locks" {
+  threads = "cores 1; routine a 10; lock l; thread t 4"
+  expect jobs_in_1000_cycles("{threads}; run a; done; sleep 30") == 100
+  expect jobs_in_1000_cycles("{threads}; acquire l; run a; sleep 30; release l; done") == 25
+}
+
+test "a thread wakes in its own turn, by the file's order" {
+  // The sleep ends in cycle 1,000, just as the hog does a lap and gives way to any that's waiting.
+  start = "cores 1; routine a 500"
+  hog = "thread hog; run a"
+  expect jobs_in_1000_cycles("{start}; thread t; sleep 1000; done; run a; {hog}") == 1
+  expect jobs_in_1000_cycles("{start}; {hog}; thread t; sleep 500; done; run a") == 0
+}
+
+test "with a core for every thread, a sleep takes just as long as a routine with its range" (
+  seed: u32,
+) {
+  start = "cores 2; routine a 1..9; routine disk 3..8; routine net 4; thread t 2; run a"
+  var sleeping = Machine.new(samples.parse("{start}; sleep 3..8; sleep 4; done"), seed)
+  var running = Machine.new(samples.parse("{start}; run disk; run net; done"), seed)
+  for deadline in 0..300 {
+    sleeping.run_until(deadline)
+    running.run_until(deadline)
+    expect sleeping.jobs == running.jobs
+  }
+}
+
 // Drawing optionals leaves routines alone far more often than drawing zeros would.
 fn speedups_of(percents: [Percent?; 3], method: Method) -> Speedups {
   Speedups { percents: percents.map(percent => PercentOrZero(percent else 0)), method }
@@ -145,6 +172,21 @@ test "a thread pauses for a delay if it's running, and not if it's blocked" {
     Account { own: 80, is_blocked: false },
     Account { paused: 80, is_blocked: false },
   ]
+}
+
+test "a thread sits through the delays in its sleep, which ends in the same effective cycle" {
+  lines = """
+    cores 2; routine a 100; routine b 10
+    thread napper; sleep 130; done; run b
+    thread worker; run a
+    """
+  var machine = sped_up(lines, "a", 40, :virtual)
+  machine.run_until(130)
+  expect machine.jobs == 0
+
+  machine.run_until(131)
+  expect (machine.timeline.clock, machine.jobs) == (131 + 120, 1)
+  expect machine.reading().accounts[0] == Account { sat_through: 120, is_blocked: false }
 }
 
 test "a routine of one cycle can be sped up" {
@@ -226,6 +268,25 @@ test deadlock_after_1000_cycles {
   "routine long 9999; barrier b; thread t; run a; wait b; done; thread u; run long; wait b" => none
 }
 
+test "neither a sleeping thread nor one that waits for it is deadlocked" {
+  (sleeper, waiter) = each(
+    ("sleep 9999", "sleep 9999"),
+    ("acquire l; sleep 9999; release l", "acquire l; release l"),
+    ("sleep 9999; push q", "pop q"),
+    ("sleep 9999; pop q", "push q"),
+    ("sleep 9999; wait b", "wait b"),
+  )
+  expect deadlock_after_1000_cycles(
+    "lock l; queue q 0; barrier b; thread t; {sleeper}; run a; thread u; run a; {waiter}; done"
+  ) is none
+}
+
+test "a sleeping thread doesn't hide a deadlock of others" {
+  expect deadlock_after_1000_cycles(
+    "queue q 0; thread t; run a; sleep 9999; done; thread u; sleep 5; pop q; run a"
+  ) == "u is stuck at `pop q`"
+}
+
 fn Machine.progress(self, thread: Int) -> (Int, Int) {
   (@threads[thread].next_step, @timeline.busy_until[thread])
 }
@@ -243,6 +304,9 @@ test "a deadlock is found when no thread can act, and only names threads that ne
 
     stuck = machine.stuck_threads()
     if not is_tangled { expect stuck.is_empty() }
-    if machine.idle_cores == machine.workload.cores { expect stuck.size == machine.threads.size }
+
+    // Idle cores aren't enough, since a thread may be asleep. No sleep or call lasts 100 cycles.
+    var ahead = copy machine.timeline
+    if ahead.next_turn(deadline + 100) is none { expect stuck.size == machine.threads.size }
   }
 }

@@ -65,6 +65,10 @@ fn Parser.read_line(edit self, words: [Str]) {
     ["thread", name, count] =>
       @add_group(name, @number(count, "a number of threads", 1, workloads.thread_limit))
     ["run", name] => @add_step(:run(RoutineId.at(@workload.routines, @position(:routine, name))))
+    ["sleep", cycles] => {
+      (low, high) = @cycle_range(cycles, "a sleep's length")
+      @add_step(:sleep(low, high))
+    }
     ["acquire", name] => {
       lock = LockId.at(@workload.locks, @position(:lock, name))
       if @held.has(lock) { fail @error("this thread already holds {name}") }
@@ -96,6 +100,7 @@ table form_of(keyword: Str) -> Str? {
   "barrier" => "barrier NAME"
   "thread"  => "thread NAME [COUNT]"
   "run"     => "run ROUTINE"
+  "sleep"   => "sleep CYCLES[..CYCLES]"
   "acquire" => "acquire LOCK"
   "release" => "release LOCK"
   "push"    => "push QUEUE"
@@ -107,10 +112,8 @@ table form_of(keyword: Str) -> Str? {
 
 fn Parser.add_routine(edit self, name: Str, cost: Str) {
   @declare(:routine, name, @workload.routines.size)
-  (low, high) = cost.cut_text("..")
-  min_cost = @number(low, "a cost", 1, workloads.cost_limit)
-  max_cost = @number(high else low, "the top of this range", min_cost, workloads.cost_limit)
-  @workload.routines.push(Routine { name, min_cost: Cost(min_cost), max_cost: Cost(max_cost) })
+  (min_cost, max_cost) = @cycle_range(cost, "a cost")
+  @workload.routines.push(Routine { name, min_cost, max_cost })
 }
 
 fn Parser.add_group(edit self, name: Str, count: Int) {
@@ -155,6 +158,14 @@ fn Parser.declare(edit self, kind: Kind, name: Str, position: Int) {
 
 fn Parser.position(self, kind: Kind, name: Str) -> Int {
   @positions.get((kind, name)) else fail @error("no {kind.name} named {name} is declared above")
+}
+
+// Reads `300..500`, or a single number, which is then both ends.
+fn Parser.cycle_range(self, word: Str, what: Str) -> (Cost, Cost) {
+  (first, second) = word.cut_text("..")
+  low = @number(first, what, 1, workloads.cost_limit)
+  high = @number(second else first, "the top of this range", low, workloads.cost_limit)
+  (Cost(low), Cost(high))
 }
 
 fn Parser.number(self, word: Str, what: Str, low: Int, high: Int) -> Int {

@@ -10,10 +10,12 @@ const every_form = """
   thread producer
     run fill
     push items
+    sleep 7
   thread consumer 3
     pop items
     acquire table
     run drain
+    sleep 1..1000000000
     release table
     wait round
     done
@@ -38,8 +40,16 @@ test "every kind of line is read" {
   items = QueueId.at(parsed.queues, 0)
   lock = LockId.at(parsed.locks, 0)
   round = BarrierId.at(parsed.barriers, 0)
-  expect parsed.groups[1].steps
-    == [:pop(items), :acquire(lock), :run(drain), :release(lock), :wait(round), :done]
+  expect parsed.groups[0].steps.last() == :sleep(7, 7)
+  expect parsed.groups[1].steps == [
+    :pop(items),
+    :acquire(lock),
+    :run(drain),
+    :sleep(1, 1_000_000_000),
+    :release(lock),
+    :wait(round),
+    :done,
+  ]
 }
 
 test "a file from Windows reads the same" {
@@ -67,6 +77,27 @@ test mistake {
   "lock l; thread t; acquire l; acquire l" => "4: this thread already holds l"
   "lock l; routine a 1; thread t; acquire l; run a; thread u" => "3: t never releases l"
   "routine a 1; thread t 4096; run a; thread u" => "4: there can be at most 4,096 threads"
+}
+
+test "a sleep with a missing or bad number is refused" {
+  expect mistake("thread t; sleep {each("", "1 2", "1 .. 2")}")
+    == "2: expected `sleep CYCLES[..CYCLES]`"
+  for cycles in ["0", "-1", "1000000001", "2.5", "disk", "..5", "0..5"] {
+    expect mistake("thread t; sleep {cycles}")
+      == "2: a sleep's length has to be a whole number from 1 to 1,000,000,000"
+  }
+
+  for top in ["", "8", "1000000001", "10..11"] {
+    expect mistake("thread t; sleep 9..{top}")
+      == "2: the top of this range has to be a whole number from 9 to 1,000,000,000"
+  }
+}
+
+test "a sleep is a step, and not a routine or a reserved word" {
+  expect mistake("sleep 5") == "1: a step has to follow a `thread` line"
+  expect mistake("thread t; sleep 5; done") == "1: t never runs a routine"
+  expect mistake("cores 1; routine sleep 1; lock sleep; thread sleep; run sleep; sleep 5; done")
+    == "none"
 }
 
 test "a damaged file is read or refused, and never panics" (position: u16, new_byte: u8?) {

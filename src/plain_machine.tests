@@ -1,12 +1,12 @@
 // A slow and obvious machine to test the real one against. It goes cycle by cycle, searches every
 // thread for whatever it needs, and shares no code with the real one. It has no delay counters: a
-// delay is added at once to the pause of each other thread that has a core.
+// delay is added at once to the pause of each other thread that has a core, and to each sleep.
 import random
 import ./machine { Speedups }
 import ./settling { Traffic }
 import ./workloads { Step, Workload }
 
-type State = on_core | needs_core | blocked(Step)
+type State = on_core | needs_core | blocked(Step) | asleep
 
 type Thread {
   steps: List<Step>,
@@ -18,6 +18,7 @@ type Thread {
   routine: Int = 0,  // the latest that it called
   work_left: Int = 0,
   pause_left: Int = 0,
+  sleep_left: Int = 0,
   full_costs: List<Int>,  // of all its calls of each routine
 }
 
@@ -64,7 +65,12 @@ pub fn PlainMachine.new(workload: Workload, seed: Int, speedups: Speedups?) -> P
 
 pub fn PlainMachine.run_until(edit self, deadline: Int) {
   while @clock - @inserted < deadline {
-    while @threads.find_where(thread => thread.can_act()) is some(id) {
+    while @threads.find_where(thread => thread.can_act() or thread.can_wake()) is some(id) {
+      if @threads[id].can_wake() {
+        @enter(id, :needs_core)
+        @share_out_cores()
+      }
+
       // Starting a routine ends a thread's turn, even if a speedup has left it no cycles to run.
       while @threads[id].can_act() {
         is_call = @threads[id].steps.get(@threads[id].at) is some(:run(_))
@@ -83,6 +89,8 @@ pub fn PlainMachine.run_until(edit self, deadline: Int) {
         @routine_cycles[thread.routine] += 1
       } else if thread.pause_left > 0 {
         thread.pause_left -= 1
+      } else if thread.sleep_left > 0 {
+        thread.sleep_left -= 1
       }
     }
   }
@@ -100,6 +108,8 @@ pub fn PlainMachine.take_traffic(edit self) -> List<Traffic> {
 pub fn PlainMachine.laps(self) -> List<Int> { @threads.map(thread => thread.laps) }
 
 fn Thread.can_act(self) -> Bool { @state == :on_core and @work_left == 0 and @pause_left == 0 }
+
+fn Thread.can_wake(self) -> Bool { @state == :asleep and @sleep_left == 0 }
 
 fn PlainMachine.step(edit self, id: Int) {
   if @threads[id].at == @threads[id].steps.size {
@@ -120,6 +130,10 @@ fn PlainMachine.step(edit self, id: Int) {
       @threads[id].routine = Int(routine)
       @threads[id].work_left = cost
       if @speedups is some(speedups) { @speed_up(id, Int(routine), cost, speedups) }
+    }
+    :sleep(low, high) => {
+      @threads[id].sleep_left = if low == high { low } else { @threads[id].rng.between(low, high) }
+      @enter(id, :asleep)
     }
     :acquire(lock) => {
       if @is_held[Int(lock)] { @enter(id, :blocked(step)) }
@@ -158,6 +172,7 @@ fn PlainMachine.speed_up(edit self, id: Int, routine: Int, cost: Int, speedups: 
   @inserted += saved
   for other, edit thread in @threads {
     if other != id and thread.state == :on_core { thread.pause_left += saved }
+    if thread.state == :asleep { thread.sleep_left += saved }
   }
 }
 

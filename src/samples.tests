@@ -1,7 +1,7 @@
 // Workloads for tests.
 import random
 import ./parser
-import ./workloads { Workload }
+import ./workloads { Cost, Workload }
 
 // Semicolons stand for line breaks.
 pub fn parse(lines: Str) -> Workload {
@@ -10,7 +10,8 @@ pub fn parse(lines: Str) -> Workload {
 
 // Makes up a pipeline of up to three stages, with routines a, b and c. Costs are small, so that
 // threads often act in the same cycle. Only a tangled one can deadlock: it also takes locks in
-// either order, and has stray steps that use a queue or a barrier.
+// either order, and has stray steps that use a queue or a barrier. In half of them, threads may
+// sleep anywhere.
 pub fn generate(seed: Int, is_tangled: Bool) -> Workload {
   var rng = random.new(seed)
   var text = "cores {rng.between(1, 6)}; lock l0; lock l1;"
@@ -36,7 +37,19 @@ pub fn generate(seed: Int, is_tangled: Bool) -> Workload {
     text += if stage == stages - 1 { "done;" } else { "push q{stage};" }
   }
 
-  parse(text)
+  var workload = parse(text)
+  if rng.chance(0.5) { add_sleeps(edit workload, edit rng) }
+  workload
+}
+
+fn add_sleeps(edit workload: Workload, edit rng: random.Rng) {
+  for edit group in workload.groups {
+    for _ in 0..rng.below(4) {
+      low = rng.between(1, 12)
+      high = low + rng.below(2) * rng.below(12)
+      group.steps.insert(rng.between(0, group.steps.size), :sleep(Cost(low), Cost(high)))
+    }
+  }
 }
 
 pub const routine_names: List<Text> = ["a", "b", "c"]

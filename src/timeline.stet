@@ -2,7 +2,8 @@
 //
 // The clock runs on through inserted delays, and the *effective time* is the clock less those
 // delays. A thread always pauses for what it owes before it takes a step, so steps happen in the
-// order that they would if the routine were really faster.
+// order that they would if the routine were really faster. For the same reason, a sleep ends at an
+// effective time, its *alarm*: a delay holds up the disk or the network as it does the threads.
 import ./agenda { Agenda, Time }
 import ./delays { Ledger }
 
@@ -10,7 +11,7 @@ pub type Timeline {
   pub readonly clock: Int = 0,
   pub readonly ledger: Ledger,
   pub readonly busy_until: List<Int>,  // for each thread, on the clock, and without what it owes
-  agenda: Agenda,                      // the threads that have a core, by effective time
+  agenda: Agenda,  // the threads that have a core or an alarm, by effective time
 }
   claim @ledger.accounts.size == @busy_until.size and @agenda.thread_count() == @busy_until.size
   // A thread is on the agenda just while it has a core, for when its routine and its pause are
@@ -41,7 +42,7 @@ pub spec fn Timeline.has_core(self, thread: Int) -> Bool {
   0 <= thread < @ledger.accounts.size and not @ledger.accounts[thread].is_blocked
 }
 
-pub spec fn Timeline.is_blocked(self, thread: Int) -> Bool {
+pub fn Timeline.is_blocked(self, thread: Int) -> Bool {
   0 <= thread < @ledger.accounts.size and @ledger.accounts[thread].is_blocked
 }
 
@@ -83,8 +84,9 @@ pub fn Timeline.new(thread_count: Size) -> Timeline {
 
 pub fn Timeline.effective_time(self) -> Int { @clock - @ledger.total }
 
-// Moves the clock on to when the next thread has finished its routine and then its pause, and
-// returns that thread. It does nothing if none is due before the deadline.
+// Moves the clock on to when the next thread has finished its routine and then its pause, or else
+// its sleep, and returns that thread. After a sleep it's still blocked, since it has no core yet.
+// This does nothing if no thread is due before the deadline.
 pub fn Timeline.next_turn(edit self, deadline: Time) -> Int? {
   claim @ledger.total == old @ledger.total and @clock >= old @clock
 
@@ -108,8 +110,15 @@ pub fn Timeline.next_turn(edit self, deadline: Time) -> Int? {
   claim if result is none { self == old self and @is_quiet_before(deadline) }
 
   thread = try @agenda.first_before(deadline)
-  @clock = @busy_until[thread] + @ledger.pay(thread)
-  @busy_until[thread] = @clock
+  if @ledger.accounts[thread].is_blocked {
+    alarm = @agenda.time_of(thread) else panic("the thread is on the agenda")
+    @clock = alarm + @ledger.total
+    @agenda.remove(thread)
+  } else {
+    @clock = @busy_until[thread] + @ledger.pay(thread)
+    @busy_until[thread] = @clock
+  }
+
   thread
 }
 
@@ -152,6 +161,11 @@ pub fn Timeline.block(edit self, thread: Int) {
 
   @agenda.remove(thread)
   @ledger.block(thread)
+}
+
+// Gives a blocked thread a turn after this many effective cycles.
+pub fn Timeline.set_alarm(edit self, thread: Int, cycles: Int) {
+  @agenda.schedule(thread, Time(@clock + cycles - @ledger.total))
 }
 
 pub fn Timeline.wake(edit self, thread: Int) {

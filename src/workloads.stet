@@ -17,9 +17,10 @@ pub data Routine { name: Text, min_cost: Cost, max_cost: Cost } where min_cost <
 
 pub data Queue { name: Text, capacity: Int }
 
-// Only `run` takes time.
+// Only `run` and `sleep` take time.
 pub type Step =
   | run(RoutineId)
+  | sleep(low: Cost, high: Cost)  // its cycles are drawn as a routine's are
   | acquire(LockId)
   | release(LockId)
   | push(QueueId)
@@ -81,7 +82,7 @@ pub fn Workload.influential_groups(self) -> Set<GroupId> {
 // One step stands for all that use the same lock, queue or barrier, or the count of jobs.
 fn resource_of(step: Step) -> Step? {
   match step {
-    :run(_) => none
+    :run(_) | :sleep(_, _) => none
     :acquire(lock) | :release(lock) => :acquire(lock)
     :push(queue) | :pop(queue) => :push(queue)
     :wait(_) | :done => step
@@ -101,6 +102,7 @@ pub fn Workload.called_routines(self) -> Set<RoutineId> {
 pub fn Workload.describe(self, step: Step) -> Text {
   match step {
     :run(routine) => "run {@routines[routine].name}"
+    :sleep(low, high) => if low == high { "sleep {low}" } else { "sleep {low}..{high}" }
     :acquire(lock) => "acquire {@locks[lock]}"
     :release(lock) => "release {@locks[lock]}"
     :push(queue) => "push {@queues[queue].name}"
