@@ -277,6 +277,12 @@ test "a thread needs 10 laps, unless it can't affect the jobs" {
   expect doubts_beside("run slow", 2, 9999) == ["thread 1"]
 }
 
+test "a thread that's slow because it sleeps needs its laps too" {
+  expect doubts_beside("run slow; sleep 390; done", 3, 10) == []
+  expect doubts_beside("run slow; sleep 435; done", 3, 10) == ["thread 1"]
+  expect doubts_beside("run slow; sleep 9999", 3, 10) == []
+}
+
 fn length_for(lines: Str, min_jobs: Int = 100) -> Int {
   choose_length(samples.parse(lines), 1, min_jobs)
 }

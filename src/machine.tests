@@ -148,6 +148,33 @@ test "virtual speedups complete each job in the same effective cycle as real one
   expect lowered.timeline.ledger.total == 0
 }
 
+test "a sleeping thread has no core, isn't busy or stuck, and wakes within its range" (
+  seed: u32,
+  is_tangled: Bool,
+  percents: [Percent?; 3],
+  method: Method,
+) {
+  var machine = Machine.new(samples.generate(seed, is_tangled), seed, speedups_of(percents, method))
+  var slept = Map<(Int, Int, Int), Int>()  // cycles, for each thread, lap and step
+  for deadline in 1..300 {
+    machine.run_until(deadline)
+    accounts = machine.reading().accounts
+    expect machine.idle_cores + accounts.count(account => not account.is_blocked)
+      == machine.workload.cores
+
+    for id, thread in machine.threads {
+      if not accounts[id].is_blocked or machine.runnable.any(other => other == id) { continue }
+      :sleep(_, high) = machine.latest_step(id) else continue
+      expect machine.timeline.busy_until[id] <= machine.timeline.clock
+      expect not machine.stuck_threads().has(id)
+
+      edit cycles = slept.get_or_insert((id, thread.laps, thread.next_step), 0)
+      cycles += 1
+      expect cycles <= high
+    }
+  }
+}
+
 fn sped_up(lines: Str, name: Str, percent: Percent, method: Method) -> Machine {
   workload = samples.parse(lines)
   routine = workload.find_routine(name) else panic("it's declared")

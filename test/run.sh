@@ -27,6 +27,11 @@ printf 'cores 4096\nroutine a 1000000000\nthread t 4096\nrun a\ndone\n' > larges
 expect_exit 0 "$PROGRAM" experiment largest a 99 --cycles 100000000000
 expect_text out '40,960,000 jobs in 100,000,000,000 cycles'
 
+# The most threads and the longest sleep, for the longest length.
+printf 'cores 4096\nroutine a 1000000000\nthread t 4096\nrun a\nsleep 1000000000\ndone\n' > sleepiest
+expect_exit 0 "$PROGRAM" experiment sleepiest a 75 --cycles 1000000000000
+expect_text out '3,276,800 jobs in 1,000,000,000,000 cycles'
+
 # Enough jobs would take hours to simulate, so the search for a length has to give up.
 printf 'cores 2\nroutine spin 1\nroutine job 1000000000\n' > rare
 printf 'thread a\nrun spin\nthread b\nrun job\ndone\n' >> rare
