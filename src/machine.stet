@@ -200,8 +200,11 @@ pub fn Machine.run_until(edit self, deadline: Time) {
   // It gets there by running the threads, and leaves none with a step that was due earlier.
   claim @timeline.is_quiet_before(deadline)
 
-  while @timeline.next_turn(deadline) is some(thread) {
-    if @timeline.is_blocked(thread) { @wake(thread) } else { @take_steps(thread) }
+  while @timeline.next_turn(deadline) is some(turn) {
+    match turn {
+      :act(thread) => @take_steps(thread)
+      :wake(thread) => @wake(thread)
+    }
   }
 
   @timeline.skip_to(deadline)

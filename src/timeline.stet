@@ -42,7 +42,7 @@ pub spec fn Timeline.has_core(self, thread: Int) -> Bool {
   0 <= thread < @ledger.accounts.size and not @ledger.accounts[thread].is_blocked
 }
 
-pub fn Timeline.is_blocked(self, thread: Int) -> Bool {
+pub spec fn Timeline.is_blocked(self, thread: Int) -> Bool {
   0 <= thread < @ledger.accounts.size and @ledger.accounts[thread].is_blocked
 }
 
@@ -84,14 +84,16 @@ pub fn Timeline.new(thread_count: Size) -> Timeline {
 
 pub fn Timeline.effective_time(self) -> Int { @clock - @ledger.total }
 
-// Moves the clock on to when the next thread has finished its routine and then its pause, or else
-// its sleep, and returns that thread. After a sleep it's still blocked, since it has no core yet.
-// This does nothing if no thread is due before the deadline.
-pub fn Timeline.next_turn(edit self, deadline: Time) -> Int? {
+pub type Turn =
+  | act(thread: Int)   // it has finished its routine and then its pause
+  | wake(thread: Int)  // its sleep is over, but it's still blocked, since it has no core yet
+
+// Moves the clock on to the next turn. It does nothing if no thread is due before the deadline.
+pub fn Timeline.next_turn(edit self, deadline: Time) -> Turn? {
   claim @ledger.total == old @ledger.total and @clock >= old @clock
 
   // The clock includes the whole pause, and subtracting the delays takes all of it out again.
-  claim if result is some(thread) {
+  claim if result is some(:act(thread)) {
     (old self).has_core(thread)
       and @may_act(thread)
       and @clock == (old @busy_until)[thread] + (old @ledger).debt(thread)
@@ -101,7 +103,7 @@ pub fn Timeline.next_turn(edit self, deadline: Time) -> Int? {
   }
 
   // Of the threads that are due in the same cycle, the lowest numbered goes first.
-  claim if result is some(thread) {
+  claim if result is some(:act(thread) | :wake(thread)) {
     every other in 0..thread {
       if @has_core(other) { @due(other) > @now() }
     }
@@ -114,12 +116,12 @@ pub fn Timeline.next_turn(edit self, deadline: Time) -> Int? {
     alarm = @agenda.time_of(thread) else panic("the thread is on the agenda")
     @clock = alarm + @ledger.total
     @agenda.remove(thread)
-  } else {
-    @clock = @busy_until[thread] + @ledger.pay(thread)
-    @busy_until[thread] = @clock
+    return :wake(thread)
   }
 
-  thread
+  @clock = @busy_until[thread] + @ledger.pay(thread)
+  @busy_until[thread] = @clock
+  :act(thread)
 }
 
 pub spec fn Timeline.is_quiet_before(self, deadline: Int) -> Bool {

@@ -4,7 +4,8 @@
 pub const thread_limit = 4096
 pub const cost_limit = 1_000_000_000
 
-pub type Cost = Int where 1 <= it <= cost_limit
+// A step can hold two of these. With Ints, the wider steps slow the machine down by up to 5%.
+pub type Cost = u32 where 1 <= it <= cost_limit
 
 pub type RoutineId = index of Workload.routines
 pub type LockId = index of Workload.locks
