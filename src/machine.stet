@@ -121,7 +121,7 @@ pub fn Machine.new(workload: Workload, seed: i128, speedups: Speedups? = none) -
   for thread in 0..machine.threads.size {
     invariant every other: Int {
       if thread <= other < machine.threads.size {
-        machine.timeline.is_blocked(other) and machine.surplus(other) == -1
+        machine.timeline.is_waiting(other) and machine.surplus(other) == -1
       } else {
         machine.surplus(other) == 0
       }
@@ -315,6 +315,9 @@ inline fn Thread.saving(edit self, routine: RoutineId, cost: Int, percent: Perce
 }
 
 fn Machine.sleep(edit self, thread: Int, low: Cost, high: Cost) {
+  proved require @is_sound() and @timeline.may_act(thread)
+  claim @is_sound() and is_one_turn(old @timeline, @timeline, thread)
+
   cycles = @threads[thread].draw(low, high)
   @leave_core(thread)
   @timeline.set_alarm(thread, cycles)
@@ -405,7 +408,7 @@ fn Machine.arrive(edit self, thread: Int, id: BarrierId) -> Bool {
 }
 
 fn Machine.wake(edit self, thread: Int) {
-  proved require @timeline.is_blocked(thread)
+  proved require @timeline.is_waiting(thread)
   claim every other: Int {
     @surplus(other) == (old self).surplus(other) + if other == thread { 1 } else { 0 }
   }
@@ -419,8 +422,13 @@ fn Machine.wake(edit self, thread: Int) {
 }
 
 fn Machine.leave_core(edit self, thread: Int) {
-  proved require @is_sound_but_for(thread, 1) and @timeline.may_act(thread)
-  claim @is_sound() and is_one_turn(old @timeline, @timeline, thread)
+  proved require @timeline.may_act(thread)
+
+  // The thread has joined a line, or else is about to sleep.
+  proved require @is_sound_but_for(thread, 1) or @is_sound()
+  claim @is_sound_but_for(thread, (old self).surplus(thread) - 1)
+  claim @timeline.is_waiting(thread) or (old @runnable).first() == thread
+  claim is_one_turn(old @timeline, @timeline, thread)
   claim @timeline.ledger.total == old @timeline.ledger.total
 
   @timeline.block(thread)

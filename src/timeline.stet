@@ -14,11 +14,11 @@ pub type Timeline {
   agenda: Agenda,  // the threads that have a core or an alarm, by effective time
 }
   claim @ledger.accounts.size == @busy_until.size and @agenda.thread_count() == @busy_until.size
-  // A thread is on the agenda just while it has a core, for when its routine and its pause are
-  // over.
+  // A thread that has a core is on the agenda for when its routine and its pause are over. Any
+  // other is only there for an alarm, which the clock never runs past.
   claim every thread, end in @busy_until {
     if @ledger.accounts[thread].is_blocked {
-      @agenda.time_of(thread) is none
+      if @agenda.time_of(thread) is some(alarm) { @clock - @ledger.total <= alarm }
     } else {
       @agenda.time_of(thread) == end + @ledger.debt(thread) - @ledger.total
     }
@@ -46,6 +46,16 @@ pub spec fn Timeline.is_blocked(self, thread: Int) -> Bool {
   0 <= thread < @ledger.accounts.size and @ledger.accounts[thread].is_blocked
 }
 
+// It's none unless the thread is asleep.
+pub spec fn Timeline.alarm(self, thread: Int) -> Int? {
+  if @is_blocked(thread) { @agenda.time_of(thread) } else { none }
+}
+
+// The thread is blocked, and won't wake by itself.
+pub spec fn Timeline.is_waiting(self, thread: Int) -> Bool {
+  @is_blocked(thread) and @alarm(thread) is none
+}
+
 // When the thread will have finished its routine and then its pause, on the clock.
 pub spec fn Timeline.ready_at(self, thread: Int) -> Int {
   (@busy_until.get(thread) else 0) + @ledger.debt(thread)
@@ -65,6 +75,7 @@ pub spec fn others_carry_on(before: Timeline, after: Timeline, thread: Int) -> B
     and every other in 0..after.ledger.accounts.size {
       if other != thread {
         after.ledger.accounts[other] == before.ledger.accounts[other]
+          and after.alarm(other) == before.alarm(other)
           and if after.has_core(other) { after.due(other) == before.due(other) }
       }
     }
@@ -74,6 +85,7 @@ pub spec fn others_carry_on(before: Timeline, after: Timeline, thread: Int) -> B
 pub fn Timeline.new(thread_count: Size) -> Timeline {
   claim result.clock == 0 and result.ledger.total == 0
   claim result.ledger.accounts == List.filled(thread_count, delays.Account {})
+  claim every thread in 0..thread_count { result.is_waiting(thread) }
 
   Timeline {
     ledger: Ledger.new(thread_count),
@@ -102,10 +114,22 @@ pub fn Timeline.next_turn(edit self, deadline: Time) -> Turn? {
       and others_carry_on(old self, self, thread)
   }
 
+  // A sleep ends in just the cycle of its alarm.
+  claim if result is some(:wake(thread)) {
+    (old self).alarm(thread) == @now()
+      and @is_waiting(thread)
+      and @now() < deadline
+      and others_carry_on(old self, self, thread)
+  }
+
   // Of the threads that are due in the same cycle, the lowest numbered goes first.
   claim if result is some(:act(thread) | :wake(thread)) {
     every other in 0..thread {
-      if @has_core(other) { @due(other) > @now() }
+      if @has_core(other) {
+        @due(other) > @now()
+      } else if @alarm(other) is some(alarm) {
+        alarm > @now()
+      }
     }
   }
 
@@ -126,7 +150,11 @@ pub fn Timeline.next_turn(edit self, deadline: Time) -> Turn? {
 
 pub spec fn Timeline.is_quiet_before(self, deadline: Int) -> Bool {
   every thread in 0..@ledger.accounts.size {
-    if @has_core(thread) { @due(thread) >= deadline }
+    if @has_core(thread) {
+      @due(thread) >= deadline
+    } else if @alarm(thread) is some(alarm) {
+      alarm >= deadline
+    }
   }
 }
 
@@ -134,6 +162,7 @@ pub spec fn Timeline.is_quiet_before(self, deadline: Int) -> Bool {
 pub fn Timeline.skip_to(edit self, deadline: Time) {
   proved require @now() <= deadline and @is_quiet_before(deadline)
   claim @now() == deadline and @ledger == old @ledger and @busy_until == old @busy_until
+  claim every thread: Int { @alarm(thread) == (old self).alarm(thread) }
 
   @clock = deadline + @ledger.total
 }
@@ -159,7 +188,7 @@ pub fn Timeline.work(edit self, thread: Int, cycles: Int, delay: Int) {
 pub fn Timeline.block(edit self, thread: Int) {
   proved require @may_act(thread)
   claim @clock == old @clock and @ledger.total == old @ledger.total
-  claim @is_blocked(thread) and others_carry_on(old self, self, thread)
+  claim @is_waiting(thread) and others_carry_on(old self, self, thread)
 
   @agenda.remove(thread)
   @ledger.block(thread)
@@ -167,11 +196,15 @@ pub fn Timeline.block(edit self, thread: Int) {
 
 // Gives a blocked thread a turn after this many effective cycles.
 pub fn Timeline.set_alarm(edit self, thread: Int, cycles: Int) {
+  proved require @is_waiting(thread) and cycles >= 0
+  claim @clock == old @clock and @ledger == old @ledger and @busy_until == old @busy_until
+  claim @alarm(thread) == @now() + cycles and others_carry_on(old self, self, thread)
+
   @agenda.schedule(thread, Time(@clock + cycles - @ledger.total))
 }
 
 pub fn Timeline.wake(edit self, thread: Int) {
-  proved require @is_blocked(thread)
+  proved require @is_waiting(thread)
   claim @clock == old @clock and @ledger.total == old @ledger.total
 
   // It may act at once, however many delays it sat through.

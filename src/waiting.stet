@@ -1,8 +1,8 @@
 // The terms for the machine's claims about threads that wait.
 part of machine
 
-// A thread counts as blocked, and so is charged for no delay, just while it waits for a lock, a
-// queue, a barrier or a core. No thread is lost, or waits in two places.
+// A thread counts as blocked, and so is charged for no delay, just while it sleeps or waits for a
+// lock, a queue, a barrier or a core. No thread is lost, or waits in two places or in its sleep.
 pub spec fn Machine.is_sound(self) -> Bool {
   every thread: Int { @surplus(thread) == 0 }
 }
@@ -14,9 +14,9 @@ spec fn Machine.is_sound_but_for(self, thread: Int, count: Int) -> Bool {
   }
 }
 
-// How many lines the thread is in, less the one that it should be in if it's blocked.
+// How many lines the thread is in, less the one that it should be in if it's waiting.
 spec fn Machine.surplus(self, thread: Int) -> Int {
-  @places(thread) - if @timeline.is_blocked(thread) { 1 } else { 0 }
+  @places(thread) - if @timeline.is_waiting(thread) { 1 } else { 0 }
 }
 
 spec fn Machine.places(self, thread: Int) -> Int {
@@ -40,13 +40,15 @@ spec fn only_wakes(before: Timeline, after: Timeline) -> Bool {
         after.ledger.accounts[thread] == before.ledger.accounts[thread]
           and after.due(thread) == before.due(thread)
       } else {
-        after.is_blocked(thread) or after.may_act(thread)
+        (after.is_blocked(thread) or after.may_act(thread))
+          and after.alarm(thread) == before.alarm(thread)
       }
     }
 }
 
 // The thread's steps took no time. Whatever delay it inserted, each other thread is still due when
 // it was in effective time, or is still blocked, or woke and is due in the cycle of those steps.
+// None has had its sleep cut short or drawn out.
 spec fn is_one_turn(before: Timeline, after: Timeline, thread: Int) -> Bool {
   after.clock == before.clock
     and after.ledger.total >= before.ledger.total
@@ -56,7 +58,8 @@ spec fn is_one_turn(before: Timeline, after: Timeline, thread: Int) -> Bool {
         or if before.has_core(other) {
           after.has_core(other) and after.due(other) == before.due(other)
         } else {
-          after.is_blocked(other) or after.due(other) == before.now()
+          (after.is_blocked(other) or after.due(other) == before.now())
+            and after.alarm(other) == before.alarm(other)
         }
     }
 }
