@@ -4,6 +4,8 @@ part of machine
 
 // Says where threads are stuck, if any are.
 pub fn Machine.deadlock(self) -> Text? {
+  proved require @is_sound()
+
   var places = Set<Text>()
   for thread in @stuck_threads() {
     group = @workload.groups[@threads[thread].group]
@@ -17,11 +19,36 @@ pub fn Machine.deadlock(self) -> Text? {
 // steps, and that so does each thread that this would wake. Whichever threads are still waiting
 // after that are stuck.
 fn Machine.stuck_threads(self) -> List<Int> {
+  proved require @is_sound()
+
+  // No sleeping thread is ever among them.
+  claim every thread in result { @timeline.is_waiting(thread) }
+
+  prove every lock in @locks {
+    every thread in lock.waiters.items() { @places(thread) > 0 }
+  }
+
+  prove every queue in @queues {
+    every thread in queue.pushers.items() { @places(thread) > 0 }
+  }
+
+  prove every queue in @queues {
+    every thread in queue.poppers.items() { @places(thread) > 0 }
+  }
+
+  prove every barrier in @barriers {
+    every thread in barrier.waiters.items() { @places(thread) > 0 }
+  }
+
   var locks = copy @locks, queues = copy @queues, barriers = copy @barriers
   blocked = Set.of(all_waiters(locks, queues, barriers))
   var live = List.filled_by(@threads.size, thread => thread).filter(id => not blocked.has(id))
   while live.pop() is some(thread) {
+    invariant @are_all_waiting(locks, queues, barriers)
+
     for step in Set.of(@workload.groups[@threads[thread].group].steps) {
+      invariant @are_all_waiting(locks, queues, barriers)
+
       match step {
         :release(id) => {
           edit lock = locks[Int(id)]
@@ -40,6 +67,21 @@ fn Machine.stuck_threads(self) -> List<Int> {
   }
 
   all_waiters(locks, queues, barriers).sorted()
+}
+
+spec fn Machine.are_all_waiting(
+  self,
+  locks: [LockState],
+  queues: [QueueState],
+  barriers: [BarrierState],
+) -> Bool {
+  (every lock in locks { @are_waiting(lock.waiters) })
+    and (every queue in queues { @are_waiting(queue.pushers) and @are_waiting(queue.poppers) })
+    and (every barrier in barriers { @are_waiting(barrier.waiters) })
+}
+
+spec fn Machine.are_waiting(self, line: Waiters) -> Bool {
+  every thread in line.items() { @timeline.is_waiting(thread) }
 }
 
 fn all_waiters(locks: [LockState], queues: [QueueState], barriers: [BarrierState]) -> List<Int> {

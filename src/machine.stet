@@ -197,10 +197,14 @@ pub fn Machine.run_until(edit self, deadline: Time) {
   proved require @is_sound()
   claim @is_sound() and @now() == deadline
 
-  // It gets there by running the threads, and leaves none with a step that was due earlier.
+  // It gets there by running the threads, and leaves none with a step or an alarm that was due
+  // earlier.
   claim @timeline.is_quiet_before(deadline)
+  claim keeps_alarms_from(deadline, old @timeline, @timeline)
 
   while @timeline.next_turn(deadline) is some(turn) {
+    invariant keeps_alarms_from(deadline, old @timeline, @timeline)
+
     match turn {
       :act(thread) => @take_steps(thread)
       :wake(thread) => @wake(thread)
@@ -317,6 +321,18 @@ inline fn Thread.saving(edit self, routine: RoutineId, cost: Int, percent: Perce
 fn Machine.sleep(edit self, thread: Int, low: Cost, high: Cost) {
   proved require @is_sound() and @timeline.may_act(thread)
   claim @is_sound() and is_one_turn(old @timeline, @timeline, thread)
+
+  claim @timeline.alarm(thread) is some(alarm) and low <= alarm - (old self).now() <= high
+
+  // Its core goes to the first thread in line, or is idle. It keeps its locks, and isn't busy.
+  claim not @timeline.has_core(thread)
+  claim if (old @runnable).first() is some(next) {
+    @timeline.may_act(next) and @idle_cores == old @idle_cores
+  } else {
+    @idle_cores == old @idle_cores + 1
+  }
+
+  claim identical(@locks, old @locks) and @usage == old @usage
 
   cycles = @threads[thread].draw(low, high)
   @leave_core(thread)

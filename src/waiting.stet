@@ -63,3 +63,12 @@ spec fn is_one_turn(before: Timeline, after: Timeline, thread: Int) -> Bool {
         }
     }
 }
+
+// Each thread that was to sleep until this time or later still is, and has no core.
+pub spec fn keeps_alarms_from(time: Int, before: Timeline, after: Timeline) -> Bool {
+  every thread: Int {
+    if before.alarm(thread) is some(alarm) and alarm >= time {
+      after.alarm(thread) == alarm and not after.has_core(thread)
+    }
+  }
+}
