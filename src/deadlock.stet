@@ -43,10 +43,11 @@ fn Machine.stuck_threads(self) -> List<Int> {
   var locks = copy @locks, queues = copy @queues, barriers = copy @barriers
   blocked = Set.of(all_waiters(locks, queues, barriers))
   var live = List.filled_by(@threads.size, thread => thread).filter(id => not blocked.has(id))
+  waking_steps = @workload.groups.map(group => Set.of(group.steps.filter(can_wake_others)))
   while live.pop() is some(thread) {
     invariant @are_all_waiting(locks, queues, barriers)
 
-    for step in Set.of(@workload.groups[@threads[thread].group].steps) {
+    for step in waking_steps[@threads[thread].group] {
       invariant @are_all_waiting(locks, queues, barriers)
 
       match step {
@@ -68,6 +69,8 @@ fn Machine.stuck_threads(self) -> List<Int> {
 
   all_waiters(locks, queues, barriers).sorted()
 }
+
+fn can_wake_others(step: Step) -> Bool { step is :release(_) | :push(_) | :pop(_) | :wait(_) }
 
 spec fn Machine.are_all_waiting(
   self,

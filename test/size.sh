@@ -14,6 +14,12 @@ expect_text out '100,000 jobs per million cycles'
 cat full | expect_exit 0 "$PROGRAM" run /dev/stdin
 expect_text out '100,000 jobs per million cycles'
 
+# The most threads, with about as many of the longest sleeps as a file can hold.
+printf 'cores 4096\nroutine a 1\nthread t 4096\nrun a\ndone\n' > sleeps
+yes 'sleep 1000000000' | head -n 588000 >> sleeps
+expect_exit 0 "$PROGRAM" run sleeps
+expect_text out '0 jobs in 1,000,000,000,000 cycles: inconclusive'
+
 padded 10000001 > over
 for command in 'profile over' 'run over' 'experiment over a 50' 'check over a 50' 'plan over 20'; do
   expect_exit 2 "$PROGRAM" $command
