@@ -16,10 +16,10 @@ pub type Agenda { nodes: List<Int> } where nodes.size >= 2
   claim every at in 1..@nodes.size / 2 { holds_winner(@nodes, at) }
   claim every at in @nodes.size / 2..@nodes.size { is_entry_for(@nodes[at], at - @nodes.size / 2) }
 
-pub fn Agenda.thread_count(self) -> Int { @nodes.size / 2 }
+pub spec fn Agenda.thread_count(self) -> Int { @nodes.size / 2 }
 
 // It's none if the thread isn't on the agenda.
-pub fn Agenda.time_of(self, thread: Int) -> Int? {
+pub spec fn Agenda.time_of(self, thread: Int) -> Int? {
   if not 0 <= thread < @thread_count() { return none }
   entry = @nodes[@thread_count() + thread]
   if entry == absent { none } else { entry / thread_limit }
@@ -46,6 +46,13 @@ pub fn Agenda.remove(edit self, thread: Int) {
   claim @time_of(thread) is none and others_keep_their_times(old self, self, thread)
 
   @set(thread, absent)
+}
+
+pub fn Agenda.scheduled_time(self, thread: Int) -> Int {
+  proved require @time_of(thread) is not none
+  claim @time_of(thread) == result
+
+  @nodes[@nodes.size / 2 + thread] >> thread_bits
 }
 
 pub spec fn others_keep_their_times(before: Agenda, after: Agenda, thread: Int) -> Bool {

@@ -137,8 +137,7 @@ pub fn Timeline.next_turn(edit self, deadline: Time) -> Turn? {
 
   thread = try @agenda.first_before(deadline)
   if @ledger.accounts[thread].is_blocked {
-    alarm = @agenda.time_of(thread) else panic("the thread is on the agenda")
-    @clock = alarm + @ledger.total
+    @clock = @agenda.scheduled_time(thread) + @ledger.total
     @agenda.remove(thread)
     return :wake(thread)
   }
