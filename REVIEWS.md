@@ -1,5 +1,89 @@
 # Reviews
 
+## 2027-01-07, of 596ea07 (the same code, where the review below didn't look)
+Two more bugs, and two more questions for the owner. They're numbered on from that review's, which are
+all still open. In the files below, `;` stands for a new line.
+
+**What I tried**
+- 330 generated pipelines with batches, side threads and queues of up to 65,536 items. I compared
+  `check`'s prediction with long runs of a file whose costs I'd edited. The one clear miss said
+  +43.2% ±0.5 for a true +40.5%, and `check` refuted it.
+- 2,500 more with pools of up to 256 threads, at the chosen length against longer runs. In 37, the
+  rates differed by over 2%, and in 5 by over 10%. Bug 3 is cut down from one of those 5.
+- About 3,500 with `--cycles` from 1 up, and `--min-jobs` from 1 up. Nothing panicked. Charts and plans
+  gave the same figures as `check`, and an experiment's delays added up, for one routine or several.
+- Odd and repeated options, a pipe or a folder as FILE, Latin-1, UTF-16, control characters, locks
+  taken in opposite orders, 300 routines, and one profile on 1, 2 and 4 real cores. All were right,
+  except that seeds which differ by 2³² give the same report. That's unlikely to hurt.
+
+### Bug 3: a plan for 10% gains 1.5%, if a large pool of threads works in batches
+    cores 4; routine read 800..1200; routine work 6400..9600; queue rows 16
+    thread reader; run read; push rows
+    thread worker 256; pop rows; pop rows; pop rows; pop rows; run work; done
+
+**Input:** `plan FILE 10 read 0`.
+
+**Right answer:** "No plan found", or "Inconclusive:". The program sustains 246.2 jobs per million
+cycles, as `run --cycles 30000000000` shows. A job takes four reads, which average 1,000 cycles, and
+there's one reader. So no speedup of `work` can get past 250, which is +1.5%. With
+`--cycles 3000000000`, `plan` says just that.
+
+**What it did:** it planned `work 50`, with a baseline of 207.7 and a gain of +13.0% ±0.5, and exited
+with 0. So the planned rate, 234.7, is below what the program already does. Nothing warns. Seeds 2, 3
+and 4 get the same plan. `check FILE work 50` does refute it.
+
+`profile` can give the wrong advice too. With `routine work 12000..18000`, it says "Optimize read,
+even though work is the busiest routine", and with `--cycles 2000000000`, "Optimize work":
+
+| Gain at 30%, 60% and 90% | At the chosen length | With `--cycles 2000000000` |
+|-|-|-|
+| `read` | +18.5%, +36.4%, +54.1% | +12.5%, +25.9%, +39.2% |
+| `work` | +15.4%, +31.2%, +49.3% | +20.9%, +34.0%, +34.3% |
+
+In the first file, `run` is right with 32 workers, but 6% low with 64, 11% with 128 and 17% with 256.
+It's right with 256 that pop one row each, from a reader that's four times slower. Like bug 1, this is
+a rate that doesn't last. But there's no sleep and no fixed cost here, so the limit in README.md doesn't
+cover it.
+
+### Bug 4: minutes to say "Inconclusive", if large batches go through a queue that keeps filling
+    cores 4; routine read 900; routine write 1000; queue rows 1000000000
+    thread reader; run read; push rows (500 times)
+    thread writer; pop rows (500 times); run write; done
+
+**Input:** `profile FILE`.
+
+**Right answer:** "Inconclusive: queue rows hadn't settled.", in seconds. With one row in a batch, that
+takes 3.5 seconds. With 500 and a capacity of 1,000, a whole profile takes 1.6.
+
+**What it did:** it gave that answer after 3 minutes 6 seconds on four cores, or 34 seconds with batches
+of 64. It does keep to README.md's limit of 5 million calls, so this is the least of the bugs.
+
+### For the owner to decide
+**3. Should a queue pass as settled when busy traffic hides its drift?** README.md says that a drift of
+under one item in 250 may pass. The review below found that harmless, but it isn't if a thread puts
+items back:
+
+    cores 4; routine accept 100000; routine poll 100; routine finish 200000; queue tasks 10000
+    thread acceptor; run accept; push tasks; done
+    thread poller; pop tasks; run poll; push tasks
+    thread finisher; pop tasks; run finish
+
+Tasks come in twice as fast as they're finished. Yet `profile` gives a baseline of 10.00 and says
+"Optimize accept", and `plan FILE 40` gives `accept 30`, for +42.9%, with no warning. Once the queue is
+full, the rate is 5.000. Then 30% off `accept` gains nothing, and 30% off `finish` gains 42.9%.
+`check FILE accept 30` does refute the prediction.
+
+**4. Should one unsettled speedup leave a profile with no advice, and nothing to try?**
+
+    cores 4; routine read 800..1200; routine write 600..810; queue rows 65536
+    thread reader; run read; push rows
+    thread writer; pop rows; run write; done
+
+This program's queue is nearly empty, and `read` is plainly the routine to optimize. But at 30%, `read`
+is just faster than `write`, so the queue fills too slowly to wait for. `profile` says "Inconclusive:
+queue rows hadn't settled.", as README.md says it will. With a capacity of 1,024 it says "Optimize
+read", but neither the report nor README.md suggests trying a smaller queue.
+
 ## 2027-01-07, of c4a3836 (after `sleep` was added)
 Two bugs, and two questions for the owner. In the files below, `;` stands for a new line.
 
