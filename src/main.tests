@@ -733,6 +733,49 @@ test "workers that sleep leave their cores to the others" with scenarios {
     """
 }
 
+test "workers do as many jobs with their sleep written first" with scenarios {
+  server = "cores 2\nroutine work 1000\nthread worker 6\nsleep 3000\nrun work\ndone\n"
+  expect output_for(server, "run program --cycles 4000000") == """
+    6,000 jobs in 4,000,000 cycles: 1,500 jobs per million cycles
+
+    routine  calls     cycles    busy
+    work     6,000  6,000,000  100.0%
+
+    """
+  expect result_for(server, "plan program 40 work 60").stdout
+    == "No plan found: with every routine at its limit, the gain is +17.6% ±0.1.\n"
+}
+
+test "workers that begin with two sleeps get no plan that would miss its gain" with scenarios {
+  program = """
+    cores 2; routine work 1000
+    thread worker 6; sleep 3000..3600; sleep 1500; run work; done
+    """.replace(";", "\n")
+  expect reported_rate(output_for(program, "run program")) is some(rate) and 997.0 <= rate <= 1002.0
+  expect result_for(program, "plan program 25 --limit 30") == CommandResult {
+    exit_code: 1,
+    stdout: "No plan found: with every routine at its limit, the gain is +8.6% ±0.1.\n",
+  }
+}
+
+test "a thread whose sleep isn't its very first step still gives way" with scenarios {
+  program = """
+    cores 1; routine a 100; routine b 200; routine c 300; lock disk
+    thread first; sleep 150; run a; done
+    thread second; acquire disk; sleep 150; release disk; run b; done
+    thread third; run c
+    """.replace(";", "\n")
+  expect output_for(program, "run program --cycles 1200000") == """
+    3,600 jobs in 1,200,000 cycles: 3,000 jobs per million cycles
+
+    routine  calls   cycles   busy
+    c        2,400  720,000  60.0%
+    a        2,400  240,000  20.0%
+    b        1,200  240,000  20.0%
+
+    """
+}
+
 test "a thread that sleeps with a lock holds the others up" with scenarios {
   program = """
     cores 4; routine prepare 300; routine write 100; lock log
