@@ -219,6 +219,11 @@ inline fn Machine.take_steps(edit self, thread: Int) {
   proved require @is_sound() and @timeline.may_act(thread)
   claim @is_sound() and is_one_turn(old @timeline, @timeline, thread)
 
+  // It never gives way just before a sleep, or it would wait for a core only to give it up.
+  claim if @needs_core(thread) {
+    @code.get(@threads[thread].next_step) is not some(some(:sleep(_, _)))
+  }
+
   var at = @threads[thread].next_step
   loop {
     // The thread has paused for all that it owes before each step, and not only its first.
@@ -344,6 +349,7 @@ fn Machine.acquire(edit self, thread: Int, id: LockId) -> Bool {
   proved require @is_sound() and @timeline.may_act(thread)
   claim @is_sound_but_for(thread, if result { 0 } else { 1 })
     and only_wakes(old @timeline, @timeline)
+    and not @needs_core(thread)
 
   edit lock = @locks[Int(id)]
   if lock.holder is not none {
@@ -368,6 +374,7 @@ fn Machine.push(edit self, thread: Int, id: QueueId) -> Bool {
   proved require @is_sound() and @timeline.may_act(thread)
   claim @is_sound_but_for(thread, if result { 0 } else { 1 })
     and only_wakes(old @timeline, @timeline)
+    and not @needs_core(thread)
 
   edit queue = @queues[Int(id)]
   queue.traffic.pushes += 1
@@ -388,6 +395,7 @@ fn Machine.pop(edit self, thread: Int, id: QueueId) -> Bool {
   proved require @is_sound() and @timeline.may_act(thread)
   claim @is_sound_but_for(thread, if result { 0 } else { 1 })
     and only_wakes(old @timeline, @timeline)
+    and not @needs_core(thread)
 
   edit queue = @queues[Int(id)]
   if queue.pushers.pop_front() is some(pusher) {
@@ -407,6 +415,7 @@ fn Machine.arrive(edit self, thread: Int, id: BarrierId) -> Bool {
   proved require @is_sound() and @timeline.may_act(thread)
   claim @is_sound_but_for(thread, if result { 0 } else { 1 })
     and only_wakes(old @timeline, @timeline)
+    and not @needs_core(thread)
 
   edit barrier = @barriers[Int(id)]
   if barrier.waiters.size + 1 < barrier.members {
@@ -444,6 +453,7 @@ fn Machine.leave_core(edit self, thread: Int) {
   proved require @is_sound_but_for(thread, 1) or @is_sound()
   claim @is_sound_but_for(thread, (old self).surplus(thread) - 1)
   claim @timeline.is_waiting(thread) or (old @runnable).first() == thread
+  claim if @needs_core(thread) { (old self).needs_core(thread) }
   claim is_one_turn(old @timeline, @timeline, thread)
   claim @timeline.ledger.total == old @timeline.ledger.total
 

@@ -1,3 +1,4 @@
+import random
 import ./plain_machine { PlainMachine }
 import ./samples
 
@@ -78,6 +79,22 @@ test "a sleeping thread gives up its core, and keeps its locks" {
   threads = "cores 1; routine a 10; lock l; thread t 4"
   expect jobs_in_1000_cycles("{threads}; run a; done; sleep 30") == 100
   expect jobs_in_1000_cycles("{threads}; acquire l; run a; sleep 30; release l; done") == 25
+}
+
+test "workers that sleep are held back by their cores or their laps, whichever step is first" (
+  seed: u32,
+) {
+  var rng = random.new(seed)
+  cores = rng.between(1, 4)
+  workers = rng.between(1, 12)
+  cost = rng.between(1, 10)
+  sleep = rng.between(1, 30)
+  steps = each("sleep {sleep}; run a; done", "run a; sleep {sleep}; done")
+  jobs = jobs_in_1000_cycles("cores {cores}; routine a {cost}; thread t {workers}; {steps}")
+
+  // Each worker may start up to a lap late, and end partway through one.
+  exact = min(1000 * cores / cost, 1000 * workers / (cost + sleep))
+  expect exact - 2 * workers <= jobs <= exact
 }
 
 test "a thread wakes in its own turn, by the file's order" {

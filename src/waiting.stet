@@ -30,6 +30,8 @@ spec fn Machine.places(self, thread: Int) -> Int {
     + @barriers.sum(barrier => barrier.waiters.items().count_of(thread))
 }
 
+spec fn Machine.needs_core(self, thread: Int) -> Bool { @runnable.items().count_of(thread) > 0 }
+
 // No time has passed, and all that has changed is that some threads have woken, owing nothing.
 spec fn only_wakes(before: Timeline, after: Timeline) -> Bool {
   after.clock == before.clock
