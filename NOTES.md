@@ -21,11 +21,11 @@ None.
 11. No plan rests on an inconclusive experiment.
 12. A sleeping thread uses no core and no busy cycles.
 13. Every sleep ends, and is never itself reported as a deadlock.
+14. A thread that ends its steps never gives way just before a sleep.
 
 ## Other rules that a user would notice
 - Waiting for a core counts as being blocked.
 - A thread keeps its core, even while it's paused, until it blocks or reaches the end of its steps.
-  There it gives way to any thread that's waiting for a core.
 - Cores, locks and queues serve waiters in order of arrival. Threads that act in the same cycle go in
   the file's order. Switching threads costs nothing.
 - A sleep blocks a thread, which keeps its locks. Like any step, it takes a core to begin. When it's

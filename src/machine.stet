@@ -1,7 +1,8 @@
 // A simulated multicore machine. It jumps from one event to the next, and not cycle by cycle.
 //
-// A thread keeps its core until it blocks or reaches the end of its steps. Cores, locks and queues
-// serve their waiters in order of arrival, and threads that act in the same cycle go by number.
+// A thread keeps its core until it blocks or reaches the end of its steps, where it gives way
+// unless its first step is a sleep. Cores, locks and queues serve their waiters in order of
+// arrival, and threads that act in the same cycle go by number.
 part deadlock, waiting
 
 import random
@@ -233,7 +234,7 @@ inline fn Machine.take_steps(edit self, thread: Int) {
     step = @code[at] else {
       at = @threads[thread].first_step
       @threads[thread].laps += 1
-      if @runnable.is_empty() { continue }
+      if @runnable.is_empty() or @code[at] is some(:sleep(_, _)) { continue }
       @runnable.push_back(thread)
       break
     }

@@ -742,8 +742,10 @@ test "workers do as many jobs with their sleep written first" with scenarios {
     work     6,000  6,000,000  100.0%
 
     """
+
+  // The exact gain is 17.647%.
   expect result_for(server, "plan program 40 work 60").stdout
-    == "No plan found: with every routine at its limit, the gain is +17.6% ±0.1.\n"
+    == "No plan found: with every routine at its limit, the gain is +17.7% ±0.1.\n"
 }
 
 test "workers that begin with two sleeps get no plan that would miss its gain" with scenarios {

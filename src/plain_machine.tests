@@ -115,6 +115,7 @@ fn PlainMachine.step(edit self, id: Int) {
   if @threads[id].at == @threads[id].steps.size {
     @threads[id].at = 0
     @threads[id].laps += 1
+    if @threads[id].steps[0] is :sleep(_, _) { return }
     if @first_in(:needs_core) is not none { @enter(id, :needs_core) }
     return
   }
