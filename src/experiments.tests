@@ -100,6 +100,26 @@ test "past the limit, an experiment names each queue that's still filling, and h
   expect found.jobs == 400 and found.throughput(100) is none
 }
 
+// Returns 80 to 120 steps of any kind but a call. They can use the lock l and the queue spare.
+fn padding(edit rng: random.Rng) -> Text {
+  pairs = ["done; done;", "acquire l; release l;", "push spare; pop spare;", "sleep 1; sleep 1;"]
+  pairs[rng.below(pairs.size)].repeat(rng.between(40, 60))
+}
+
+test "the wait for a queue is limited, whatever steps the threads spend it on" (seed: u32) {
+  var rng = random.new(seed)
+
+  // The queue gets full within 11,000 steps, or not within 90,000. Either is under 2,000 calls.
+  (capacity, doubts) = each((30, 0), (450, 1))
+  workload = samples.parse("""
+    cores 2; routine make 10000; routine use 20000; lock l; queue q {capacity}; queue spare 1
+    thread producer; run make; push q; done; {padding(edit rng)}
+    thread consumer; pop q; run use; {padding(edit rng)}
+    """)
+  bench = Bench { workload, length: 250_000, seed, min_jobs: 10, patience: 2000 }
+  expect bench.measure(0, none).doubts.size == doubts
+}
+
 fn gives_up_after(calls: Int, clock: Int, inserted: Int) -> Bool {
   bench = Bench { workload: samples.parse(steady), length: 1, patience: settling_calls }
   usage: List<Usage> = [Usage { calls: calls - 1 }, Usage { calls: 1 }]
