@@ -46,8 +46,9 @@ None.
 - Without `--cycles`, the length is the first of 1, 2, 5, 10, 20… that sees 4,000 jobs, 40 jobs for
   each thread, twice `--min-jobs`, 100 calls of each routine that's used, and 40 laps through its
   steps by each thread that could affect the jobs, both in the first round and once the queues have
-  settled. The search gives up at a million calls, or at a queue that doesn't settle. An experiment
-  is then inconclusive if it has too few jobs or laps, or such a queue.
+  settled. The search gives up at a million calls, or at a queue that doesn't settle, which it looks
+  for from 8 million steps on even if the length is still too short. An experiment is then
+  inconclusive if it has too few jobs or laps, or such a queue.
 - A report names every queue that hadn't settled in any of its experiments, and every thread that made
   too few laps in one that had enough jobs, and then doesn't mention too few jobs. The cycles that it
   shows are only those that were measured.

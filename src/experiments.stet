@@ -12,7 +12,8 @@ import ./workloads { GroupId, QueueId, Workload }
 pub const length_limit = 1_000_000_000_000
 
 // Unless the user sets the length, an experiment waits for queues that settle within this many
-// calls and cycles. Its last round can end four times as late, and that has to fit in a Time.
+// calls and cycles. Its last round can end four times as late, and that has to fit in a Time. The
+// calls are counted by Machine.effort, which allows for other steps.
 pub const settling_calls = 5_000_000
 const settling_cycles = 100_000_000_000_000
 
@@ -50,6 +51,7 @@ pub data Details {
   usage: List<Usage>,       // for each routine
   accounts: List<Account>,  // for each thread
   laps: List<Int>,          // how often each thread got through its steps
+  effort: Int,
 }
 
 pub data Deadlock { message: Text }
@@ -146,8 +148,7 @@ pub fn Bench.observe(self, trial: Int, speedups: Speedups?) -> Details {
 
 fn Bench.is_out_of_patience(self, so_far: Reading) -> Bool {
   patience = @patience else return true
-  so_far.usage.sum(usage => usage.calls) >= patience
-    or so_far.clock - so_far.inserted >= settling_cycles
+  so_far.effort >= patience or so_far.clock - so_far.inserted >= settling_cycles
 }
 
 // Returns every queue's traffic in each half of the cycles.
@@ -224,6 +225,7 @@ fn difference(start: Reading, end: Reading) -> Details {
       sat_through: end.accounts[i].sat_through - start.accounts[i].sat_through,
     }),
     laps: List.filled_by(end.laps.size, i => end.laps[i] - start.laps[i]),
+    effort: end.effort - start.effort,
   }
 }
 
@@ -250,7 +252,7 @@ pub fn choose_length(workload: Workload, seed: Int, min_jobs: Int) -> Int {
       bench.length = digit * 10.pow(exponent)
 
       // Jobs may come far more slowly once the queues have settled. Waiting for that is costly, so
-      // it's only done for a length that looks long enough without it.
+      // it's only done for a length that looks long enough without it, or is costly anyway.
       if bench.is_long_enough() and Bench { ..bench, patience: settling_calls }.is_long_enough() {
         return bench.length
       }
@@ -270,5 +272,6 @@ fn Bench.is_long_enough(self) -> Bool {
     and called.all(routine => pilot.usage[Int(routine)].calls >= ample_calls_per_routine)
   is_ample
     or pilot.usage.sum(usage => usage.calls) >= affordable_calls
+    or (@patience is none and pilot.effort >= affordable_calls)
     or pilot.measurement.doubts.any(doubt => doubt is :unsettled(_))
 }

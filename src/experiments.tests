@@ -120,10 +120,17 @@ test "the wait for a queue is limited, whatever steps the threads spend it on" (
   expect bench.measure(0, none).doubts.size == doubts
 }
 
-fn gives_up_after(calls: Int, clock: Int, inserted: Int) -> Bool {
+fn gives_up_after(effort: Int, clock: Int, inserted: Int) -> Bool {
   bench = Bench { workload: samples.parse(steady), length: 1, patience: settling_calls }
-  usage: List<Usage> = [Usage { calls: calls - 1 }, Usage { calls: 1 }]
-  bench.is_out_of_patience(Reading { clock, inserted, jobs: 0, usage, accounts: [], laps: [] })
+  bench.is_out_of_patience(Reading {
+    clock,
+    inserted,
+    jobs: 0,
+    effort,
+    usage: [],
+    accounts: [],
+    laps: [],
+  })
 }
 
 // The limits are 5 million calls and 10¹⁴ cycles, and delays don't use up the cycles.
@@ -201,7 +208,7 @@ fn measure_plainly(bench: Bench, speedup: Speedups?) -> Measurement {
   var machine = PlainMachine.new(bench.workload, bench.seed << 32, speedup)
   var start = 0, warm_up = warm_up_length(bench.length, bench.seed << 32)
   loop {
-    calls_before = machine.calls
+    calls_before = max(machine.calls, machine.steps / 8)
     stretches = [warm_up / 2, warm_up, warm_up + bench.length / 2, warm_up + bench.length]
     var traffic = List<List<Traffic>>(), warm = (0, 0, 0), warm_laps = List<Int>()
     for i, end in stretches {

@@ -67,11 +67,15 @@ type BarrierState { members: Int, waiters: Waiters = Deque() }
 
 pub data Usage { calls: Int = 0, cycles: Int = 0 }
 
+// A call takes about as long to simulate as this many steps that don't block.
+const steps_per_call = 8
+
 // The machine's totals since it started.
 pub data Reading {
   clock: Int,
   inserted: Int,
   jobs: Int,
+  effort: Int,
   usage: List<Usage>,
   accounts: List<Account>,
   laps: List<Int>,  // for each thread
@@ -80,6 +84,8 @@ pub data Reading {
 pub type Machine {
   timeline: Timeline,
   jobs: Int = 0,
+  calls: Int = 0,
+  steps: Int = 0,
   usage: List<Usage>,  // for each routine, counted as a call starts
   workload: Workload,
   speedups: Speedups?,
@@ -149,6 +155,9 @@ pub fn Machine.effective_time(self) -> Int { @timeline.effective_time() }
 
 pub spec fn Machine.now(self) -> Int { @timeline.now() }
 
+// How much it has had to simulate, in calls. It goes by the steps if those come to more.
+pub fn Machine.effort(self) -> Int { max(@calls, @steps / steps_per_call) }
+
 pub fn Machine.reading(self) -> Reading {
   claim result.clock == @timeline.clock and result.inserted == @timeline.ledger.total
   claim result.clock - result.inserted == @now()
@@ -157,6 +166,7 @@ pub fn Machine.reading(self) -> Reading {
     clock: @timeline.clock,
     inserted: @timeline.ledger.total,
     jobs: @jobs,
+    effort: @effort(),
     usage: @usage_so_far(),
     accounts: List.filled_by(@threads.size, thread => @timeline.ledger.statement(thread)),
     laps: @threads.map(thread => thread.laps),
@@ -241,6 +251,7 @@ inline fn Machine.take_steps(edit self, thread: Int) {
 
     // A step that blocks is completed by the thread that ends the wait, so it's never retried.
     at += 1
+    @steps += 1
     match step {
       :run(routine) => {
         @threads[thread].next_step = at
@@ -288,6 +299,7 @@ inline fn Machine.call(edit self, thread: Int, routine: RoutineId) {
     }
   }
 
+  @calls += 1
   edit usage = @usage[Int(routine)]
   usage.calls += 1
   usage.cycles += cost

@@ -140,6 +140,7 @@ test "the machine agrees with one that goes cycle by cycle, and has no delay cou
       == (plain.clock, plain.inserted, plain.jobs)
     expect machine.reading().usage.map(usage => usage.cycles) == plain.routine_cycles
     expect machine.reading().laps == plain.laps()
+    expect (machine.calls, machine.steps) == (plain.calls, plain.steps)
     expect machine.take_traffic() == plain.take_traffic()
   }
 }

@@ -30,6 +30,7 @@ pub type PlainMachine {
   pub inserted: Int = 0,
   pub jobs: Int = 0,
   pub calls: Int = 0,
+  pub steps: Int = 0,
   pub routine_cycles: List<Int>,
   workload: Workload,
   speedups: Speedups?,
@@ -122,6 +123,7 @@ fn PlainMachine.step(edit self, id: Int) {
 
   step = @threads[id].steps[@threads[id].at]
   @threads[id].at += 1
+  @steps += 1
   match step {
     :run(routine) => {
       @calls += 1
