@@ -36,3 +36,23 @@ expect_text out 'write    52.6%       +11.1%       +11.1%       +11.1%'
 
 expect_exit 0 "$PROGRAM" plan bounded 5 write 10 --limit 0
 expect_text out 'Planned: 1,111 jobs per million cycles, +11.1% ±0.1'
+
+# Prints a program whose backup sleeps with a lock. $1 is a step to go before that, and $2 after.
+backed_up() {
+  printf 'cores 32\nroutine handle 400..600\nroutine commit 10\nroutine snapshot 1000\nlock db\n'
+  printf 'thread backup\n%s\nacquire db\nrun snapshot\nsleep 800000000\nrelease db\n%s\n' "$1" "$2"
+  printf 'thread worker 31\nrun handle\nacquire db\nrun commit\nrelease db\ndone\n'
+}
+
+backed_up '' 'sleep 1000000000' > backup
+for command in 'check backup handle 30' 'plan backup 20'; do
+  expect_exit 1 "$PROGRAM" $command
+  expect_text out 'Inconclusive: too few jobs were completed.'
+done
+
+expect_exit 0 "$PROGRAM" profile backup
+expect_text out 'Inconclusive: 60 experiments completed fewer than 100 jobs.'
+
+backed_up 'sleep 1000000000' '' > later
+expect_exit 1 "$PROGRAM" check later handle 30
+expect_text out 'Inconclusive: thread backup went through its steps fewer than 10 times.'
