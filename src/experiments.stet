@@ -245,7 +245,12 @@ const affordable_calls = 1_000_000
 // Tries 1, 2, 5, 10, 20 cycles and so on, until an experiment sees plenty of jobs, of laps of even
 // the slowest thread and of calls of even the rarest routine, or until a longer one would take too
 // long to simulate or to settle.
-pub fn choose_length(workload: Workload, seed: Int, min_jobs: Int) -> Int {
+pub fn choose_length(
+  workload: Workload,
+  seed: Int,
+  min_jobs: Int,
+  affordable: Int = affordable_calls,
+) -> Int {
   var bench = Bench { workload, length: 1, seed, min_jobs }
   for exponent in 0..length_limit.ilog10() {
     for digit in [1, 2, 5] {
@@ -253,7 +258,8 @@ pub fn choose_length(workload: Workload, seed: Int, min_jobs: Int) -> Int {
 
       // Jobs may come far more slowly once the queues have settled. Waiting for that is costly, so
       // it's only done for a length that looks long enough without it, or is costly anyway.
-      if bench.is_long_enough() and Bench { ..bench, patience: settling_calls }.is_long_enough() {
+      if bench.is_long_enough(affordable)
+          and Bench { ..bench, patience: settling_calls }.is_long_enough(affordable) {
         return bench.length
       }
     }
@@ -262,7 +268,7 @@ pub fn choose_length(workload: Workload, seed: Int, min_jobs: Int) -> Int {
   length_limit
 }
 
-fn Bench.is_long_enough(self) -> Bool {
+fn Bench.is_long_enough(self, affordable: Int) -> Bool {
   pilot = @observe(0, none)
   wanted_jobs = max(ample_jobs, ample_jobs_per_thread * @workload.thread_count())
   called = @workload.called_routines()
@@ -271,7 +277,7 @@ fn Bench.is_long_enough(self) -> Bool {
     and @groups_short_of(ample_laps, pilot).is_empty()
     and called.all(routine => pilot.usage[Int(routine)].calls >= ample_calls_per_routine)
   is_ample
-    or pilot.usage.sum(usage => usage.calls) >= affordable_calls
-    or (@patience is none and pilot.effort >= affordable_calls)
+    or pilot.usage.sum(usage => usage.calls) >= affordable
+    or (@patience is none and pilot.effort >= affordable)
     or pilot.measurement.doubts.any(doubt => doubt is :unsettled(_))
 }

@@ -366,6 +366,25 @@ test "the length sees 100 calls of each routine, unless that would take a millio
   expect length_with_rare_routine(1_000_000_000) == 10_000_000
 }
 
+test "however late a program gets busy, even a check's longer runs are affordable" (seed: u32) {
+  var rng = random.new(seed)
+  pause = rng.between(1, 9) * 10.pow(rng.between(3, 5))
+  hold = ["sleep {pause}; run work", "run long"][rng.below(2)]
+  ticker = ["", "thread ticker; run tick; done"][rng.below(2)]
+  workload = samples.parse("""
+    cores 12; routine work 10; routine long {pause}; routine tick {rng.between(20, 500)}; lock l
+    thread holder; acquire l; {hold}; release l; sleep {pause * rng.between(1, 9)}
+    thread worker {rng.between(1, 10)}; run work; acquire l; release l; done
+    {ticker}
+    """)
+  length = choose_length(workload, seed, 100, affordable: 1000)
+
+  // With its warm-up, such a run has up to 15 lengths. At a steady pace, that's up to 37,500 calls.
+  var machine = Machine.new(workload, seed)
+  machine.run_until(Time(15 * length))
+  expect machine.reading().usage.sum(usage => usage.calls) <= 60_000
+}
+
 test "the first warm-up is from a quarter to a half of the length, and varies with the trial" {
   lengths = Set.of(List.filled_by(200, trial => warm_up_length(20, trial)))
   expect lengths.keys().sorted() == [5, 6, 7, 8, 9, 10]
