@@ -49,6 +49,10 @@ None.
   settled. The search gives up at a million calls, or at a queue that doesn't settle, which it looks
   for from 8 million steps on even if the length is still too short. An experiment is then
   inconclusive if it has too few jobs or laps, or such a queue.
+- The search also watches for a burst: a run that gets over 10 million calls ahead of 3 million for
+  each length, where eight steps count as a call if that comes to more. It then goes back to the first
+  length that holds the busiest million, even if that sees no job. Where any thread made under 10
+  laps, it looks as far ahead as a check's longer runs go.
 - A report names every queue that hadn't settled in any of its experiments, and every thread that made
   too few laps in one that had enough jobs, and then doesn't mention too few jobs. The cycles that it
   shows are only those that were measured.

@@ -2,6 +2,7 @@
 // completes. If a queue was still filling or draining, it can warm up further and count again.
 import random
 import ./agenda { Time }
+import ./checks
 import ./delays { Account }
 import ./machine { Machine, Reading, Speedups, Usage }
 import ./settling { Traffic }
@@ -115,7 +116,7 @@ pub fn Bench.observe(self, trial: Int, speedups: Speedups?) -> Details {
     }
   }
 
-  seed = (i128(@seed) << 32) + trial
+  seed = @seed_for(trial)
   var machine = Machine.new(@workload, seed, speedups)
   var warm_up = warm_up_length(@length, seed)
   loop {
@@ -145,6 +146,8 @@ pub fn Bench.observe(self, trial: Int, speedups: Speedups?) -> Details {
     warm_up = machine.effective_time()
   }
 }
+
+fn Bench.seed_for(self, trial: Int) -> i128 { (i128(@seed) << 32) + trial }
 
 fn Bench.is_out_of_patience(self, so_far: Reading) -> Bool {
   patience = @patience else return true
@@ -252,24 +255,63 @@ pub fn choose_length(
   affordable: Int = affordable_calls,
 ) -> Int {
   var bench = Bench { workload, length: 1, seed, min_jobs }
-  for exponent in 0..length_limit.ilog10() {
-    for digit in [1, 2, 5] {
-      bench.length = digit * 10.pow(exponent)
+  while bench.length < length_limit {
+    if bench.length_for_burst(1, affordable) is some(shorter) { return shorter }
 
-      // Jobs may come far more slowly once the queues have settled. Waiting for that is costly, so
-      // it's only done for a length that looks long enough without it, or is costly anyway.
-      if bench.is_long_enough(affordable)
-          and Bench { ..bench, patience: settling_calls }.is_long_enough(affordable) {
-        return bench.length
-      }
+    // Jobs may come far more slowly once the queues have settled. Waiting for that is costly, so
+    // it's only done for a length that looks long enough without it, or is costly anyway.
+    pilot = bench.observe(0, none)
+    patient = Bench { ..bench, patience: settling_calls }
+    if bench.is_long_enough(pilot, affordable)
+        and patient.is_long_enough(patient.observe(0, none), affordable) {
+      if pilot.laps.all(laps => laps >= min_laps) { return bench.length }
+      break
     }
+
+    bench.length = round_length(bench.length + 1)
   }
 
-  length_limit
+  // A thread that has barely been seen may yet set off a burst, which a check's longer runs reach.
+  bench.length_for_burst(checks.length_factor, affordable) else bench.length
 }
 
-fn Bench.is_long_enough(self, affordable: Int) -> Bool {
-  pilot = @observe(0, none)
+// Rounds up to one of 1, 2, 5, 10, 20 and so on.
+fn round_length(cycles: Int) -> Int {
+  var scale = 1
+  loop {
+    for digit in [1, 2, 5] {
+      if digit * scale >= cycles { return digit * scale }
+    }
+
+    scale *= 10
+  }
+}
+
+// A length is at most 2.5 times one that was affordable, so a steady program stays below this many
+// times what's affordable in each. A queue that fills within an experiment's patience can put it
+// ahead of that pace, but by less than the head start.
+const steady_pace = 3
+const head_start = 2 * settling_calls / affordable_calls
+
+// A program that starts out quiet can make any number of calls in the first length that finds it
+// busy. This looks for such a burst, in a run of this many lengths and its warm-up, and stops as
+// soon as it finds one. It returns the length that's affordable in the burst's busiest part.
+fn Bench.length_for_burst(self, lengths: Int, affordable: Int) -> Int? {
+  var machine = Machine.new(@workload, @seed_for(0))
+  var briefest = @length
+  loop {
+    start = machine.effective_time()
+    if not machine.spend(affordable, Time(lengths * @length * 3 / 2)) { return none }
+
+    now = machine.effective_time()
+    briefest = min(briefest, now - start)
+    if machine.effort() / affordable > head_start + steady_pace * now / @length {
+      return round_length(briefest)
+    }
+  }
+}
+
+fn Bench.is_long_enough(self, pilot: Details, affordable: Int) -> Bool {
   wanted_jobs = max(ample_jobs, ample_jobs_per_thread * @workload.thread_count())
   called = @workload.called_routines()
   is_ample = pilot.measurement.jobs >= wanted_jobs

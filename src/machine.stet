@@ -225,6 +225,23 @@ pub fn Machine.run_until(edit self, deadline: Time) {
   @timeline.skip_to(deadline)
 }
 
+// Runs until its effort has grown by this much. It returns false if the deadline comes first.
+pub fn Machine.spend(edit self, effort: Int, deadline: Time) -> Bool {
+  proved require @is_sound()
+  claim @is_sound()
+
+  goal = @effort() + effort
+  while @effort() < goal {
+    match @timeline.next_turn(deadline) {
+      some(:act(thread)) => @take_steps(thread)
+      some(:wake(thread)) => @wake(thread)
+      none => return false
+    }
+  }
+
+  true
+}
+
 // Takes the thread's steps until it starts a routine or gives up its core.
 inline fn Machine.take_steps(edit self, thread: Int) {
   proved require @is_sound() and @timeline.may_act(thread)
