@@ -640,6 +640,14 @@ fn producing(make: Int, use: Int) -> Text {
     """.replace(";", "\n")
 }
 
+test "with --cycles, a thread that puts items back doesn't hide a queue that's filling"
+    with scenarios {
+  program = "{producing(1000, 2000)}\nroutine poll 1\nthread poller\npop q\nrun poll\npush q"
+  ran = result_for(program.replace("cores 2", "cores 3"), "run program --cycles 100000")
+  expect ran.exit_code == 0 and reported_rate(ran.stdout) == 1000.0
+  expect ran.stderr == "whatif: warning: queue q hadn't settled, so these rates may not last\n"
+}
+
 test "a check warns whichever of its runs the queue filled in" with scenarios {
   // It fills only with the speedup, only without it, and only noticeably in the longer runs.
   (make, use, routine) = each((30, 20, "make"), (20, 30, "use"), (100, 102, "unused"))

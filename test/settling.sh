@@ -74,3 +74,24 @@ printf 'cores 1\nroutine a 1000000000\nqueue q 1000000000\n' > costly
 printf 'thread producer 2\nrun a\npush q\ndone\nthread consumer\npop q\nrun a\n' >> costly
 expect_exit 1 "$PROGRAM" check costly a 1
 expect_text out "Inconclusive: queue q hadn't settled."
+
+# Tasks come in twice as fast as they're finished, and a poller keeps putting them back.
+write_poller() {
+  printf 'cores 4\nroutine accept 100000\nroutine poll 100\nroutine finish 200000\n' > poller
+  printf 'queue tasks %s\nthread acceptor\nrun accept\npush tasks\ndone\n' "$1" >> poller
+  printf 'thread poller\npop tasks\nrun poll\npush tasks\n' >> poller
+  printf 'thread finisher\npop tasks\nrun finish\n' >> poller
+}
+
+write_poller 2000
+expect_exit 0 "$PROGRAM" run poller
+expect_text out '5.000 jobs per million cycles'
+expect_exit 0 "$PROGRAM" experiment poller accept 30
+expect_text out '5.000 jobs per million cycles'
+expect_exit 0 "$PROGRAM" experiment poller finish 30
+expect_text out '7.143 jobs per million cycles'
+
+# This queue would take 20 million calls to fill.
+write_poller 10000
+expect_exit 1 "$PROGRAM" plan poller 40 accept 30 --limit 0
+echo "Inconclusive: queue tasks hadn't settled." | diff - out
