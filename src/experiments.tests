@@ -189,6 +189,39 @@ test "bursts don't hide a queue that fills slowly" (trial: u8) {
   expect bench.measure(trial, none).jobs == 2000
 }
 
+test "however threads put items back, the rate is the one that lasts" (seed: u32) {
+  var rng = random.new(seed)
+  pollers = [
+    "thread poller {rng.between(1, 3)}; pop q; run poll; push q",
+    "thread poller 40; pop q; run poll; push q",  // The queue is empty until each holds an item.
+    "thread poller; pop q; pop q; run poll; push q; push q",
+    "thread poller; push q; run poll; pop q",
+    "thread poller; pop q; run poll; push retry; thread retrier; pop retry; run poll; push q",
+  ][rng.below(5)]
+  finish = [500, 2000, 3000][rng.below(3)]
+  workload = samples.parse("""
+    cores 4; routine accept 1000; routine poll 3; routine finish {finish}
+    queue q {rng.between(0, 60)}; queue retry {rng.between(0, 9)}
+    thread acceptor; run accept; push q; done
+    {pollers}
+    thread finisher; pop q; run finish
+    """)
+
+  // In the long run, the slower of the acceptor and the finisher sets the pace.
+  length = 12 * max(1000, finish)
+  found = Bench { workload, length, seed, min_jobs: 10, patience: settling_calls }.measure(0, none)
+  expect found.doubts.is_empty() and 11 <= found.jobs <= 12
+}
+
+test "requests and replies that only go round have nothing to wait for" (trial: u8) {
+  lines = """
+    cores 4; routine ask 5..15; routine serve 5..15; queue requests 99; queue replies 99
+    thread client 8; run ask; push requests; pop replies; sleep 1..99
+    thread server; pop requests; run serve; push replies; done
+    """
+  expect measure_patiently(lines, trial, patience: 0).doubts.is_empty()
+}
+
 test "a queue between evenly matched threads settles, though it never fills" (trial: u8) {
   lines = """
     cores 2; routine a 9..11; queue q 1000000000
