@@ -3,6 +3,7 @@
 import random
 import ./agenda { Time }
 import ./checks
+import ./circuits { Circuit }
 import ./delays { Account }
 import ./machine { Machine, Reading, Speedups, Usage }
 import ./settling { Traffic }
@@ -129,7 +130,7 @@ pub fn Bench.observe(self, trial: Int, speedups: Speedups?) -> Details {
       fail Deadlock { message: "deadlock{cause}: {places}" }
     }
 
-    unsettled = @unsettled_queues(warming + measuring)
+    unsettled = @unsettled_queues(machine.circuits, warming + measuring)
     if unsettled.is_empty() or is_last_round {
       var details = difference(start, machine.reading())
       found = unsettled + @slow_threads(details)
@@ -154,25 +155,42 @@ fn Bench.is_out_of_patience(self, so_far: Reading) -> Bool {
   so_far.effort >= patience or so_far.clock - so_far.inserted >= settling_cycles
 }
 
-// Returns every queue's traffic in each half of the cycles.
-fn run_halves(edit machine: Machine, cycles: Int) -> List<List<Traffic>> {
+data Stretch { queues: List<Traffic>, circuits: List<Traffic> }
+
+fn run_halves(edit machine: Machine, cycles: Int) -> List<Stretch> {
   proved require machine.is_sound()
   claim machine.is_sound() and machine.now() == (old machine).now() + cycles
 
   start = machine.effective_time()
   machine.run_until(Time(start + cycles / 2))
-  first = machine.take_traffic()
+  first = take_stretch(edit machine)
   machine.run_until(Time(start + cycles))
-  [first, machine.take_traffic()]
+  [first, take_stretch(edit machine)]
+}
+
+fn take_stretch(edit machine: Machine) -> Stretch {
+  Stretch { queues: machine.take_traffic(), circuits: machine.take_circuit_traffic() }
 }
 
 // The stretches have to include the warm-up's, or a queue that got full partway through the
 // measurement would pass, and so would another queue that this had only just set moving.
-fn Bench.unsettled_queues(self, stretches: [List<Traffic>]) -> List<Doubt> {
-  List
-    .filled_by(@workload.queues.size, i => QueueId.at(@workload.queues, i))
-    .filter(queue => not settling.has_settled(stretches.map(traffic => traffic[Int(queue)])))
-    .map(queue => Doubt.unsettled(queue))
+fn Bench.unsettled_queues(self, circuits: [Circuit], stretches: [Stretch]) -> List<Doubt> {
+  var unsettled = Set<QueueId>()
+  for i in 0..@workload.queues.size {
+    if not settling.has_settled(stretches.map(stretch => stretch.queues[i])) {
+      unsettled.add(QueueId.at(@workload.queues, i))
+    }
+  }
+
+  for i, circuit in circuits {
+    // Where one queue is plainly the cause, the others aren't named.
+    if circuit.queues.any(queue => unsettled.has(queue)) { continue }
+    if not settling.has_settled(stretches.map(stretch => stretch.circuits[i])) {
+      unsettled.extend(circuit.queues)
+    }
+  }
+
+  once_each(unsettled.map(queue => Doubt.unsettled(queue)))
 }
 
 // Too few jobs are reason enough, and are left to speak for themselves.

@@ -7,6 +7,7 @@ part deadlock, waiting
 
 import random
 import ./agenda { Time }
+import ./circuits { Circuit }
 import ./delays { Account }
 import ./settling { Traffic }
 import ./timeline { Timeline }
@@ -63,6 +64,17 @@ type QueueState {
   // No level escapes the record that says whether the queue has settled.
   claim @traffic.lowest <= @items <= @traffic.highest
 
+// What a circuit holds, counting the items that threads will put back. It changes as a lap ends.
+type Stock { items: Int = 0, traffic: Traffic = Traffic {} }
+  claim @traffic.lowest <= @items <= @traffic.highest
+
+fn Stock.add(edit self, items: Int) {
+  @items += items
+  @traffic.lowest = min(@traffic.lowest, @items)
+  @traffic.highest = max(@traffic.highest, @items)
+  @traffic.pushes += max(items, 0)
+}
+
 type BarrierState { members: Int, waiters: Waiters = Deque() }
 
 pub data Usage { calls: Int = 0, cycles: Int = 0 }
@@ -96,6 +108,9 @@ pub type Machine {
   locks: List<LockState>,
   queues: List<QueueState>,
   barriers: List<BarrierState>,
+  pub readonly circuits: List<Circuit>,
+  stocks: List<Stock>,                // for each circuit
+  additions: List<List<(Int, Int)>>,  // for each group: a circuit, and what a lap adds to it
 }
 
 pub fn Machine.new(workload: Workload, seed: i128, speedups: Speedups? = none) -> Machine {
@@ -112,6 +127,12 @@ pub fn Machine.new(workload: Workload, seed: i128, speedups: Speedups? = none) -
     code.push(none)
   }
 
+  found = circuits.find(workload)
+  var additions = workload.groups.map(_ => List<(Int, Int)>())
+  for index, circuit in found {
+    for group, items in circuit.additions { additions[group].push((index, items)) }
+  }
+
   var machine = Machine {
     timeline: Timeline.new(threads.size),
     usage: workload.routines.map(_ => Usage {}),
@@ -123,6 +144,9 @@ pub fn Machine.new(workload: Workload, seed: i128, speedups: Speedups? = none) -
     locks: workload.locks.map(_ => LockState {}),
     queues: workload.queues.map(_ => QueueState {}),
     barriers: barriers_of(workload),
+    stocks: found.map(_ => Stock {}),
+    circuits: found,
+    additions,
   }
 
   for thread in 0..machine.threads.size {
@@ -202,6 +226,18 @@ pub fn Machine.take_traffic(edit self) -> List<Traffic> {
   taken
 }
 
+// The same for each circuit.
+pub fn Machine.take_circuit_traffic(edit self) -> List<Traffic> {
+  claim if (old self).is_sound() { @is_sound() }
+
+  var taken = List<Traffic>()
+  for edit stock in @stocks {
+    taken.push(replace(edit stock.traffic, Traffic { lowest: stock.items, highest: stock.items }))
+  }
+
+  taken
+}
+
 // Runs everything that happens before the effective time reaches the deadline.
 pub fn Machine.run_until(edit self, deadline: Time) {
   require deadline >= @effective_time()
@@ -261,6 +297,7 @@ inline fn Machine.take_steps(edit self, thread: Int) {
     step = @code[at] else {
       at = @threads[thread].first_step
       @threads[thread].laps += 1
+      for (circuit, items) in @additions[@threads[thread].group] { @stocks[circuit].add(items) }
       if @runnable.is_empty() or @code[at] is some(:sleep(_, _)) { continue }
       @runnable.push_back(thread)
       break
