@@ -236,6 +236,36 @@ test "waiting finds a deadlock that only comes once a queue is full" {
   expect measure_patiently(lines, 0) fails Deadlock { .. }
 }
 
+// Each of these takes one item, at the pace of a routine named feed that only one thread runs at
+// once.
+const ways_to_take: List<(Text, Text)> = [
+  ("pop q;", "thread feeder; run feed; push q"),
+  ("push q;", "thread feeder; pop q; run feed"),
+  ("acquire l; run feed; release l;", ""),
+]
+
+test "a pool that works in batches gets the rate that a far longer run ends up at" (seed: u32) {
+  set_time_limit(120s)
+  var rng = random.new(seed)
+  (item, feeder) = ways_to_take[rng.below(3)]
+  batch = rng.between(3, 6)
+  work = batch * rng.between(150, 300)
+  groups = [1, 2, 48][rng.below(3)]
+  var lines = """
+    cores 4; routine feed 80..120; routine work {work * 4 / 5}..{work * 6 / 5}; queue q 4; lock l
+    {feeder}
+    """
+  for i in 0..groups {
+    lines += "; thread t{i} {48 / groups}; {item.repeat(batch)} run work; done"
+  }
+
+  // The length is about 60 laps.
+  bench = Bench { workload: samples.parse(lines), length: batch * 300_000, seed }
+  lasting = Bench { ..bench, length: 20 * bench.length }.measure(1, none).jobs
+  found = Bench { ..bench, patience: settling_calls }.measure(0, none)
+  expect found.doubts.is_empty() and (F64(20 * found.jobs) / F64(lasting) - 1.0).abs() <= 0.02
+}
+
 // Follows the rule in README.md, on the plain machine. It shares only the first warm-up's length.
 fn measure_plainly(bench: Bench, speedup: Speedups?) -> Measurement {
   var machine = PlainMachine.new(bench.workload, bench.seed << 32, speedup)
