@@ -11,10 +11,11 @@ None.
    the same jobs as it would with all their cycle costs really lowered.
 5. Every routine gets a chart, and the promising ones get more experiments than the rest.
 6. The same file and options always give the same report.
-7. Without `--cycles`, no advice rests on a rate that lasts only until a queue fills or drains, within
-   the limit that README.md gives, or on one that leaves out what a slow thread does now and then.
-8. With `--cycles`, there's a warning exactly when an experiment had an unsettled queue or too slow a
-   thread, and it names every one. A command that exits with 2, 3 or 4 gives none.
+7. Without `--cycles`, no advice rests on a rate that doesn't last, within the limits that README.md
+   gives, or on one that leaves out what a slow thread does now and then.
+8. With `--cycles`, there's a warning exactly when an experiment had an unsettled queue, too slow a
+   thread or a pool that hadn't spread out, and it names every one. A command that exits with 2, 3 or
+   4 gives none.
 9. A warning never changes a report or an exit code.
 10. A printed plan reaches the wanted gain, within the user's limits, and wastes nothing: lowering any
     one of its speedups to a smaller multiple of 10, or to nothing, would miss.
@@ -54,8 +55,8 @@ None.
   length that holds the busiest million, even if that sees no job. Where any thread made under 10
   laps, it looks as far ahead as a check's longer runs go.
 - A report names every queue that hadn't settled in any of its experiments, and every thread that made
-  too few laps in one that had enough jobs, and then doesn't mention too few jobs. The cycles that it
-  shows are only those that were measured.
+  too few laps or hadn't spread out in one that had enough jobs, in that order, and then doesn't
+  mention too few jobs. The cycles that it shows are only those that were measured.
 - A call is counted as it starts, and its cycles as they pass, so a long one can be busy in an
   experiment that shows no call of it.
 - A profile runs 24 baselines, and tries each routine 4 times at 30%, 60% and 90%. Routines are

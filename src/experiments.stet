@@ -1,11 +1,13 @@
 // An experiment starts a fresh machine, lets it warm up, and counts the jobs that it then
-// completes. If a queue was still filling or draining, it can warm up further and count again.
+// completes. If a queue was still filling or draining, or a pool of threads had yet to spread out,
+// it can warm up further and count again.
 import random
 import ./agenda { Time }
 import ./checks
 import ./circuits { Circuit }
 import ./delays { Account }
 import ./machine { Machine, Reading, Speedups, Usage }
+import ./pools { Pool }
 import ./settling { Traffic }
 import ./workloads { GroupId, QueueId, Workload }
 
@@ -38,6 +40,7 @@ pub data Bench {
 pub type Doubt =
   | unsettled(QueueId)     // it was still filling or draining in the experiment's last round
   | too_few_laps(GroupId)  // one of its threads was too slow for the experiment's length
+  | bunched(GroupId)       // its threads work in batches, and had had too few laps to spread out
 
 // What happened after the warm-up.
 pub data Measurement {
@@ -78,6 +81,7 @@ pub fn once_each(doubts: [Doubt]) -> List<Doubt> {
   Set.of(doubts).keys().sorted_by(doubt => match doubt {
     :unsettled(queue) => (0, Int(queue))
     :too_few_laps(group) => (1, Int(group))
+    :bunched(group) => (2, Int(group))
   })
 }
 
@@ -124,6 +128,7 @@ pub fn Bench.observe(self, trial: Int, speedups: Speedups?) -> Details {
     is_last_round = @is_out_of_patience(machine.reading())
     warming = run_halves(edit machine, warm_up)
     start = machine.reading()
+    machine.forget_lines()
     measuring = run_halves(edit machine, @length)
     if machine.deadlock() is some(places) {
       cause = if speedups is some(tried) { " with {@describe(tried)}" } else { "" }
@@ -131,9 +136,11 @@ pub fn Bench.observe(self, trial: Int, speedups: Speedups?) -> Details {
     }
 
     unsettled = @unsettled_queues(machine.circuits, warming + measuring)
-    if unsettled.is_empty() or is_last_round {
-      var details = difference(start, machine.reading())
-      found = unsettled + @slow_threads(details)
+    var details = difference(start, machine.reading())
+    bunches = @bunches(machine, start, details)
+    if is_last_round or (unsettled.is_empty() and not @is_worth_waiting(bunches, details)) {
+      bunched = bunches.flat_map(bunch => bunch.pool.members.map(each => Doubt.bunched(each.group)))
+      found = unsettled + @slow_threads(details) + once_each(bunched)
       if @patience is none {
         details.measurement.warnings = found
       } else {
@@ -197,6 +204,24 @@ fn Bench.unsettled_queues(self, circuits: [Circuit], stretches: [Stretch]) -> Li
 fn Bench.slow_threads(self, details: Details) -> List<Doubt> {
   if details.measurement.jobs < @min_jobs { return [] }
   @groups_short_of(min_laps, details).map(group => Doubt.too_few_laps(group))
+}
+
+// A pool that hadn't spread out by the start of a measurement.
+data Bunch { pool: Pool, needed_laps: Int }
+
+fn Bench.bunches(self, machine: Machine, start: Reading, details: Details) -> List<Bunch> {
+  if details.measurement.jobs < @min_jobs { return [] }
+  pools.find(@workload)
+    .map(pool => Bunch { pool, needed_laps: pool.laps_to_spread(machine.longest_line(pool.step)) })
+    .filter(bunch => bunch.pool.laps_among(start.laps) < bunch.needed_laps)
+}
+
+// The measurement shows what a lap costs, so there's no need to use up the patience to find out.
+fn Bench.is_worth_waiting(self, bunches: [Bunch], details: Details) -> Bool {
+  patience = @patience else return false
+  not bunches.is_empty() and bunches.all(bunch => {
+    i128(bunch.needed_laps) * details.effort <= i128(patience) * bunch.pool.laps_among(details.laps)
+  })
 }
 
 // Returns the groups that could affect the throughput, and have a thread with fewer laps than this.

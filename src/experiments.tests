@@ -71,6 +71,7 @@ fn label(doubt: Doubt) -> Text {
   match doubt {
     :unsettled(queue) => "queue {Int(queue)}"
     :too_few_laps(group) => "thread {Int(group)}"
+    :bunched(group) => "pool {Int(group)}"
   }
 }
 
@@ -261,9 +262,40 @@ test "a pool that works in batches gets the rate that a far longer run ends up a
 
   // The length is about 60 laps.
   bench = Bench { workload: samples.parse(lines), length: batch * 300_000, seed }
-  lasting = Bench { ..bench, length: 20 * bench.length }.measure(1, none).jobs
-  found = Bench { ..bench, patience: settling_calls }.measure(0, none)
-  expect found.doubts.is_empty() and (F64(20 * found.jobs) / F64(lasting) - 1.0).abs() <= 0.02
+  lasting = Bench { ..bench, length: 20 * bench.length }.measure(4, none).jobs
+
+  // Chance alone moves one trial by over 1%, so this pools four, as a profile does.
+  found =
+    List.filled_by(4, trial => Bench { ..bench, patience: settling_calls }.measure(trial, none))
+  expect doubts_in(found).is_empty()
+  expect (F64(5 * found.sum(each => each.jobs)) / F64(lasting) - 1.0).abs() <= 0.02
+}
+
+// Twenty workers that stand in line need 100 laps each, which take 10,000 calls in all.
+fn pool_doubts(patience: Int, min_jobs: Int) -> List<Text> {
+  workload = samples.parse("""
+    cores 21; routine read 10; routine work 5; queue q 99
+    thread reader; run read; push q
+    thread worker 20; pop q; pop q; pop q; pop q; run work; done
+    """)
+  found = Bench { workload, length: 16_000, min_jobs, patience }.measure(0, none)
+  found.doubts.map(doubt => label(doubt))
+}
+
+test "a pool is waited for if that's within the limit, and otherwise named" {
+  expect pool_doubts(10_000, 100) == []
+  expect pool_doubts(9_999, 100) == ["pool 1"]
+
+  // Too few jobs are reason enough.
+  expect pool_doubts(0, 401) == []
+}
+
+test "a pool whose threads only stood in line as they started has nothing to wait for" {
+  lines = """
+    cores 99; routine a 1; routine b 100..300; lock l
+    thread t 30; acquire l; run a; release l; run b; acquire l; release l; done
+    """
+  expect measure_patiently(lines, 0, patience: 0).doubts.is_empty()
 }
 
 // Follows the rule in README.md, on the plain machine. It shares only the first warm-up's length.

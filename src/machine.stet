@@ -53,12 +53,14 @@ type Thread {
   rng: random.Rng,
 }
 
-type LockState { holder: Int? = none, waiters: Waiters = Deque() }
+type LockState { holder: Int? = none, waiters: Waiters = Deque(), most_waiters: Int = 0 }
 
 type QueueState {
   items: Int = 0,
   pushers: Waiters = Deque(),
   poppers: Waiters = Deque(),
+  most_pushers: Int = 0,
+  most_poppers: Int = 0,
   traffic: Traffic = Traffic {},
 }
   // No level escapes the record that says whether the queue has settled.
@@ -236,6 +238,26 @@ pub fn Machine.take_circuit_traffic(edit self) -> List<Traffic> {
   }
 
   taken
+}
+
+// Returns the most threads that have stood in line at this step at once, since `forget_lines`.
+pub fn Machine.longest_line(self, step: Step) -> Int {
+  match step {
+    :acquire(lock) => @locks[Int(lock)].most_waiters
+    :push(queue) => @queues[Int(queue)].most_pushers
+    :pop(queue) => @queues[Int(queue)].most_poppers
+    :run(_) | :sleep(_, _) | :release(_) | :wait(_) | :done => 0
+  }
+}
+
+pub fn Machine.forget_lines(edit self) {
+  claim if (old self).is_sound() { @is_sound() }
+
+  for edit lock in @locks { lock.most_waiters = lock.waiters.size }
+  for edit queue in @queues {
+    queue.most_pushers = queue.pushers.size
+    queue.most_poppers = queue.poppers.size
+  }
 }
 
 // Runs everything that happens before the effective time reaches the deadline.
@@ -421,6 +443,7 @@ fn Machine.acquire(edit self, thread: Int, id: LockId) -> Bool {
   edit lock = @locks[Int(id)]
   if lock.holder is not none {
     lock.waiters.push_back(thread)
+    lock.most_waiters = max(lock.most_waiters, lock.waiters.size)
     return false
   }
 
@@ -452,6 +475,7 @@ fn Machine.push(edit self, thread: Int, id: QueueId) -> Bool {
     queue.traffic.highest = max(queue.traffic.highest, queue.items)
   } else {
     queue.pushers.push_back(thread)
+    queue.most_pushers = max(queue.most_pushers, queue.pushers.size)
     return false
   }
 
@@ -472,6 +496,7 @@ fn Machine.pop(edit self, thread: Int, id: QueueId) -> Bool {
     queue.traffic.lowest = min(queue.traffic.lowest, queue.items)
   } else {
     queue.poppers.push_back(thread)
+    queue.most_poppers = max(queue.most_poppers, queue.poppers.size)
     return false
   }
 

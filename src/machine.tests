@@ -59,6 +59,39 @@ test "a queue's traffic has the levels that it reached between the ends of a str
   expect machine.take_traffic() == [Traffic { lowest: 2, highest: 2, pushes: 0 }]
 }
 
+test "a circuit's traffic leaves out the items that are put back" {
+  workload = samples.parse("""
+    cores 3; routine poll 1; routine make 10; routine use 25; queue q 99
+    thread maker; run make; push q; done
+    thread poller; pop q; run poll; push q
+    thread user; run use; pop q
+    """)
+  var machine = Machine.new(workload, 1)
+  machine.run_until(45)
+  expect machine.take_circuit_traffic() == [Traffic { lowest: 0, highest: 3, pushes: 4 }]
+  machine.run_until(79)
+  expect machine.take_circuit_traffic() == [Traffic { lowest: 3, highest: 5, pushes: 3 }]
+}
+
+test "the longest line is remembered until it's forgotten, and then starts from those still in it" {
+  (steps, server) = each(
+    ("pop q", "run a; push q"),
+    ("push q", "run a; pop q"),
+    ("acquire l; run a; release l", "acquire l; run a; release l; run long"),
+  )
+  workload = samples.parse("""
+    cores 6; routine a 10; routine long 999; queue q 0; lock l
+    thread server; {server}
+    thread t 5; {steps}; run long; done
+    """)
+  step = workload.groups[1].steps[0]
+  var machine = Machine.new(workload, 1)
+  machine.run_until(25)
+  expect machine.longest_line(step) == 5
+  machine.forget_lines()
+  expect machine.longest_line(step) == 3
+}
+
 test "a barrier makes its members wait for the slowest" {
   expect jobs_in_1000_cycles("""
     cores 4; routine fast 1; routine slow 50; barrier b

@@ -152,18 +152,19 @@ fn why_inconclusive(bench: Bench, doubts: [Doubt]) -> Text {
   doubtful_conclusion(bench, doubts)
 }
 
-// Longer experiments answer for a slow thread, but a queue has already been waited for.
+// Longer experiments answer for a slow thread or a pool, but a queue has already been waited for.
 fn doubtful_conclusion(bench: Bench, doubts: [Doubt]) -> Text {
   hint = if doubts.any(doubt => doubt is :unsettled(_)) { "" } else { " Try more --cycles." }
   "Inconclusive: {reasons(bench, doubts)}.{hint}"
 }
 
 fn reasons(bench: Bench, doubts: [Doubt]) -> Text {
-  var queues = List<Text>(), threads = List<Text>()
+  var queues = List<Text>(), threads = List<Text>(), bunched = List<Text>()
   for doubt in doubts {
     match doubt {
       :unsettled(queue) => queues.push(bench.workload.queues[queue].name)
       :too_few_laps(group) => threads.push(bench.workload.groups[group].name)
+      :bunched(group) => bunched.push(bench.workload.groups[group].name)
     }
   }
 
@@ -174,6 +175,10 @@ fn reasons(bench: Bench, doubts: [Doubt]) -> Text {
     parts.push(
       "{listed("thread", threads)} went through {steps} fewer than {experiments.min_laps} times"
     )
+  }
+
+  if not bunched.is_empty() {
+    parts.push("the batches of {listed("thread", bunched)} hadn't had time to spread out")
   }
 
   parts.join(", and ")

@@ -30,3 +30,29 @@ write_pool 256 12000..18000
 expect_exit 0 "$PROGRAM" profile pool
 expect_text out 'Optimize work'
 expect_rate 186.3
+
+# This pool would take 100 million calls to spread out.
+write_pool 2000 6400..9600
+reason="the batches of thread worker hadn't had time to spread out"
+for command in 'run pool' 'experiment pool work 50'; do
+  expect_exit 0 "$PROGRAM" $command
+  expect_text out "inconclusive ($reason)"
+done
+
+expect_exit 0 "$PROGRAM" profile pool
+expect_text out "Inconclusive: $reason. Try more --cycles."
+
+for command in 'check pool work 50' 'plan pool 10'; do
+  expect_exit 1 "$PROGRAM" $command
+  expect_text out "Inconclusive: $reason. Try more --cycles."
+done
+
+# With --cycles it's only a warning, which goes once there are enough of them.
+write_pool 256 6400..9600
+expect_exit 0 "$PROGRAM" run pool --cycles 100000000
+expect_text out '20,479 jobs in 100,000,000 cycles: 204.8 jobs per million cycles'
+echo "whatif: warning: $reason, so these rates may not last" | diff - err
+
+expect_exit 0 "$PROGRAM" run pool --cycles 10000000000
+expect_rate 246.2
+diff /dev/null err
