@@ -341,10 +341,11 @@ const head_start = 2 * settling_calls / affordable_calls
 // soon as it finds one. It returns the length that's affordable in the burst's busiest part.
 fn Bench.length_for_burst(self, lengths: Int, affordable: Int) -> Int? {
   var machine = Machine.new(@workload, @seed_for(0))
+  end = Time(lengths * @length * 3 / 2)
   var briefest = @length
   loop {
     start = machine.effective_time()
-    if not machine.spend(affordable, Time(lengths * @length * 3 / 2)) { return none }
+    if machine.run_within(end, machine.effort() + affordable) { return none }
 
     now = machine.effective_time()
     briefest = min(briefest, now - start)

@@ -271,6 +271,18 @@ pub fn Machine.run_until(edit self, deadline: Time) {
   claim @timeline.is_quiet_before(deadline)
   claim keeps_alarms_from(deadline, old @timeline, @timeline)
 
+  _ = @run_within(deadline, none)
+  @timeline.skip_to(deadline)
+}
+
+// Takes the turns that are due before the deadline. It stops short, and returns false, if its
+// effort reaches the limit.
+pub fn Machine.run_within(edit self, deadline: Time, effort_limit: Int?) -> Bool {
+  proved require @is_sound()
+  claim @is_sound() and @now() <= max((old self).now(), deadline)
+  claim if effort_limit is none { @timeline.is_quiet_before(deadline) }
+  claim keeps_alarms_from(deadline, old @timeline, @timeline)
+
   while @timeline.next_turn(deadline) is some(turn) {
     invariant keeps_alarms_from(deadline, old @timeline, @timeline)
 
@@ -278,23 +290,8 @@ pub fn Machine.run_until(edit self, deadline: Time) {
       :act(thread) => @take_steps(thread)
       :wake(thread) => @wake(thread)
     }
-  }
 
-  @timeline.skip_to(deadline)
-}
-
-// Runs until its effort has grown by this much. It returns false if the deadline comes first.
-pub fn Machine.spend(edit self, effort: Int, deadline: Time) -> Bool {
-  proved require @is_sound()
-  claim @is_sound()
-
-  goal = @effort() + effort
-  while @effort() < goal {
-    match @timeline.next_turn(deadline) {
-      some(:act(thread)) => @take_steps(thread)
-      some(:wake(thread)) => @wake(thread)
-      none => return false
-    }
+    if effort_limit is some(limit) and @effort() >= limit { return false }
   }
 
   true
@@ -319,7 +316,10 @@ inline fn Machine.take_steps(edit self, thread: Int) {
     step = @code[at] else {
       at = @threads[thread].first_step
       @threads[thread].laps += 1
-      for (circuit, items) in @additions[@threads[thread].group] { @stocks[circuit].add(items) }
+      if not @stocks.is_empty() {
+        for (circuit, items) in @additions[@threads[thread].group] { @stocks[circuit].add(items) }
+      }
+
       if @runnable.is_empty() or @code[at] is some(:sleep(_, _)) { continue }
       @runnable.push_back(thread)
       break
