@@ -1,7 +1,9 @@
 # Notes
 
 ## Open questions about the spec
-None.
+- Should an experiment wait longer for a queue that a thread polls? One that takes over 5 million
+  calls to fill is taken to be too long a wait, as any other is, and is inconclusive. A higher limit
+  would give its rate, but a profile could then take minutes.
 
 ## Rules that must always hold
 1. Inserted delays are subtracted exactly from the measured time.

@@ -56,7 +56,7 @@ pub data Details {
   usage: List<Usage>,       // for each routine
   accounts: List<Account>,  // for each thread
   laps: List<Int>,          // how often each thread got through its steps
-  effort: Int,
+  effort: Int,              // as Machine.effort counts it
 }
 
 pub data Deadlock { message: Text }
@@ -362,6 +362,8 @@ fn Bench.is_long_enough(self, pilot: Details, affordable: Int) -> Bool {
     and pilot.measurement.jobs / 2 >= @min_jobs
     and @groups_short_of(ample_laps, pilot).is_empty()
     and called.all(routine => pilot.usage[Int(routine)].calls >= ample_calls_per_routine)
+
+  // Many steps only end the search if waiting then shows that a queue doesn't settle.
   is_ample
     or pilot.usage.sum(usage => usage.calls) >= affordable
     or (@patience is none and pilot.effort >= affordable)
