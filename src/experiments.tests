@@ -210,8 +210,16 @@ test "however threads put items back, the rate is the one that lasts" (seed: u32
 
   // In the long run, the slower of the acceptor and the finisher sets the pace.
   length = 12 * max(1000, finish)
-  found = Bench { workload, length, seed, min_jobs: 10, patience: settling_calls }.measure(0, none)
-  expect found.doubts.is_empty() and 11 <= found.jobs <= 12
+  found = Bench { workload, length, seed, min_jobs: 10, patience: settling_calls }.observe(0, none)
+  expect 11 <= found.measurement.jobs <= 12
+
+  // A poller that seldom gets an item is too slow for this length. There's no other doubt.
+  var slow = List<Doubt>()
+  for thread, group in workload.thread_groups() {
+    if found.laps[thread] < 10 { slow.push_unique(:too_few_laps(group)) }
+  }
+
+  expect found.measurement.doubts == slow
 }
 
 test "requests and replies that only go round have nothing to wait for" (trial: u8) {
