@@ -189,6 +189,78 @@ test "run shows the throughput and the busiest routines" with scenarios {
   })
 }
 
+// The shaders use the most cycles, but every frame waits for the physics.
+const frames = """
+  cores 5; routine shade 400; routine physics 1000; barrier frame
+  thread shader 4; run shade; wait frame
+  thread world; run physics; wait frame; done
+  """.replace(";", "\n")
+
+test "at a barrier, a speedup only helps until another thread is the slowest" with scenarios {
+  expect output_for(frames, "profile program --cycles 504000") == """
+    Optimize physics, even though shade is the busiest routine.
+
+    Baseline: 1,000 jobs per million cycles
+    252 experiments of 504,000 cycles each
+
+    routine   busy  gain at 30%  gain at 60%  gain at 90%  experiments
+    physics  38.5%       +42.9%      +150.0%      +150.0%          216
+    shade    61.5%         0.0%         0.0%         0.0%           12
+
+    physics
+    speedup  throughput     gain
+         0%       1,000                 ░░░░░░░░░░░░░░░░
+        10%       1,111   +11.1%  ±0.5  ░░░░░░░░░░░░░░░░██
+        20%       1,250   +25.0%  ±0.5  ░░░░░░░░░░░░░░░░████
+        30%       1,429   +42.9%  ±0.5  ░░░░░░░░░░░░░░░░███████
+        40%       1,667   +66.7%  ±0.6  ░░░░░░░░░░░░░░░░██████████▌
+        50%       2,000  +100.0%  ±0.6  ░░░░░░░░░░░░░░░░████████████████
+        60%       2,500  +150.0%  ±0.7  ░░░░░░░░░░░░░░░░████████████████████████
+        70%       2,500  +150.0%  ±0.7  ░░░░░░░░░░░░░░░░████████████████████████
+        80%       2,500  +150.0%  ±0.7  ░░░░░░░░░░░░░░░░████████████████████████
+        90%       2,500  +150.0%  ±0.7  ░░░░░░░░░░░░░░░░████████████████████████
+
+    shade
+    speedup  throughput  gain
+         0%       1,000              ░░░░░░░░░░░░░░░░
+        30%       1,000  0.0%  ±0.4  ░░░░░░░░░░░░░░░░
+        60%       1,000  0.0%  ±0.4  ░░░░░░░░░░░░░░░░
+        90%       1,000  0.0%  ±0.4  ░░░░░░░░░░░░░░░░
+
+    """
+}
+
+test "at a barrier, the threads that a speedup has overtaken pause for every delay" with scenarios {
+  expect output_for(frames, "experiment program physics 70 --cycles 200000") == """
+    Experiment: physics sped up by 70%
+
+    cycles on the clock   550,000
+    less inserted delays  350,000
+    effective cycles      200,000
+
+    500 jobs in 200,000 cycles: 2,500 jobs per million cycles
+
+    thread    inserted  paused for  sat through blocked
+    shader 1         0     350,000                    0
+    shader 2         0     350,000                    0
+    shader 3         0     350,000                    0
+    shader 4         0     350,000                    0
+    world      350,000           0                    0
+
+    """
+}
+
+test "a run with too few jobs still shows the busiest routines" with scenarios {
+  expect output_for(frames, "run program --cycles 20700 --min-jobs 22 --seed 3") == """
+    21 jobs in 20,700 cycles: inconclusive (fewer than 22 jobs)
+
+    routine  calls  cycles   busy
+    shade       84  32,400  61.0%
+    physics     21  20,700  39.0%
+
+    """
+}
+
 // Three threads back up all the time, in calls that last longer than an experiment.
 const backups = """
   cores 4
@@ -335,6 +407,21 @@ test "a deadlock lists every speedup, but a bad pair is refused first" with scen
   expect result_for(program, "check program a 5 a 5") == refusal(2, "a is named twice")
 }
 
+test "check reports a deadlock that only comes with the speedup, unless a routine is unknown"
+    with scenarios {
+  program = """
+    cores 2; routine a 100; routine b 400; routine c 10; lock x; lock y; barrier end
+    thread one; run a; acquire x; run c; acquire y; release y; release x; wait end; done
+    thread two; run b; acquire y; run c; acquire x; release x; release y; wait end
+    """.replace(";", "\n")
+  expect result_for(program, "check program b 75") == refusal(
+    3,
+    "deadlock with b sped up by 75%: one is stuck at `acquire y`; two is stuck at `acquire x`",
+  )
+  expect result_for(program, "check program b 75 d 10")
+    == refusal(2, "the program has no routine named d")
+}
+
 const serial = "cores 1\nroutine a 500\nroutine b 500\nthread t\nrun a\nrun b\ndone\n"
 
 test "plan speeds up the stages that only help together, and no others" with scenarios {
@@ -396,6 +483,18 @@ test "plan is inconclusive if its baselines have too few jobs" with scenarios {
   expect result_for(serial, "plan program 20 --cycles 50000") == CommandResult {
     exit_code: 1,
     stdout: "Inconclusive: too few jobs were completed. Try more --cycles.\n",
+  }
+}
+
+test "plan is inconclusive if a pool would take too long to spread out" with scenarios {
+  program = """
+    cores 4; routine read 1000; routine work 500; queue rows 16
+    thread reader; run read; push rows
+    thread worker 1000; pop rows; pop rows; run work; done
+    """.replace(";", "\n")
+  expect result_for(program, "plan program 10") == CommandResult {
+    exit_code: 1,
+    stdout: "Inconclusive: the batches of thread worker hadn't had time to spread out. Try more --cycles.\n",
   }
 }
 
@@ -646,6 +745,50 @@ test "with --cycles, a thread that puts items back doesn't hide a queue that's f
   ran = result_for(program.replace("cores 2", "cores 3"), "run program --cycles 100000")
   expect ran.exit_code == 0 and reported_rate(ran.stdout) == 1000.0
   expect ran.stderr == "whatif: warning: queue q hadn't settled, so these rates may not last\n"
+}
+
+test "two queues that only fail to settle together are both named" with scenarios {
+  program = """
+    cores 4; routine accept 10000; routine poll 10; routine finish 20000
+    queue tasks 10000; queue retry 4
+    thread acceptor; run accept; push tasks; done
+    thread poller; pop tasks; run poll; push retry
+    thread retrier; pop retry; run poll; push tasks
+    thread finisher; pop tasks; run finish
+    """.replace(";", "\n")
+  expect result_for(program, "run program --cycles 1000000") == CommandResult {
+    stdout: """
+      100 jobs in 1,000,000 cycles: 100.0 jobs per million cycles
+
+      routine    calls     cycles   busy
+      poll     200,000  2,000,000  50.0%
+      accept       100  1,000,000  25.0%
+      finish        50  1,000,000  25.0%
+
+      """,
+    stderr: "whatif: warning: queues tasks, retry hadn't settled, so these rates may not last\n",
+  }
+}
+
+test "a warning names a queue, a slow thread and a pool, in that order" with scenarios {
+  program = """
+    cores 32; routine read 10; routine work 5; routine flush 9000; queue rows 16; queue lines 100000
+    thread reader; run read; push rows
+    thread worker 20; pop rows; pop rows; pop rows; pop rows; run work; push lines; done
+    thread logger; pop lines; run flush
+    """.replace(";", "\n")
+  expect result_for(program, "run program --cycles 16000") == CommandResult {
+    stdout: """
+      400 jobs in 16,000 cycles: 25,000 jobs per million cycles
+
+      routine  calls  cycles   busy
+      read     1,600  16,000  47.1%
+      flush        2  16,000  47.1%
+      work       400   2,000   5.9%
+
+      """,
+    stderr: "whatif: warning: queue lines hadn't settled, and thread logger went through its steps fewer than 10 times, and the batches of thread worker hadn't had time to spread out, so these rates may not last\n",
+  }
 }
 
 test "a check warns whichever of its runs the queue filled in" with scenarios {
