@@ -1,4 +1,4 @@
-import ./samples
+import ./samples { backlog, one_worker, producing, two_workers }
 import ./workloads { RoutineId }
 
 fn verdict_for(real_gain: F64) -> Verdict {
@@ -30,7 +30,7 @@ test "halving a third of a thread's work gains a fifth, as Amdahl's law says" {
 
 // Both ways complete the same jobs, so only their delays and cycles tell them apart.
 test "the predicted runs insert delays, and the real ones lower the cost and insert none" {
-  workload = samples.parse("cores 2; routine a 10; thread t 2; run a; done")
+  workload = samples.parse(two_workers)
   (predicted, real) = run_both_ways(Bench { workload, length: 1000 }, [50])
 
   expect predicted == List.filled(24, Trial {
@@ -56,34 +56,23 @@ test "each trial has its own random numbers, which its two experiments share" {
 }
 
 test "a prediction is refuted if its experiments ended before a queue could fill" {
-  checked = check_of(
-    """
-      cores 2; routine make 10; routine use 20; queue q 500
-      thread producer; run make; push q; done
-      thread consumer; pop q; run use
-      """,
-    2000,
-  )
+  checked = check_of(backlog(500), 2000)
   expect checked.predicted?.gain == 1.0 and checked.verdict() == :refuted
 }
 
 test "a prediction from too few jobs is inconclusive, even if the real runs have enough" {
-  checked = check_of("cores 1; routine a 10; thread t; run a; done", 990)
+  checked = check_of(one_worker, 990)
   expect checked.real?.gain == 1.0 and checked.verdict() == :inconclusive
 }
 
 test "the real runs need enough jobs too" {
-  expect check_of("cores 1; routine a 10; thread t; run a; done", 99).real is none
-  expect check_of("cores 1; routine a 10; thread t; run a; done", 100).real?.gain == 1.0
+  expect check_of(one_worker, 99).real is none
+  expect check_of(one_worker, 100).real?.gain == 1.0
 }
 
 // Checks a speedup by half, in a program whose queue never gets full.
 fn check_with_queue(make: Int, use: Int, routine: Str) -> Check {
-  workload = samples.parse("""
-    cores 2; routine make {make}; routine use {use}; routine unused 1; queue q 1000000
-    thread producer; run make; push q; done
-    thread consumer; pop q; run use
-    """)
+  workload = samples.parse(producing(make, use))
   bench = Bench { workload, length: 2000, min_jobs: 10, patience: 0 }
   check(
     bench,

@@ -1,10 +1,8 @@
 import ./plain_machine { PlainMachine }
-import ./samples
-
-const steady = "cores 2; routine a 10; thread t 2; run a; done"
+import ./samples { backlog, two_workers }
 
 test "the warm-up isn't measured" (trial: u8) {
-  details = Bench { workload: samples.parse(steady), length: 1000 }.observe(trial, none)
+  details = Bench { workload: samples.parse(two_workers), length: 1000 }.observe(trial, none)
   expect details.measurement == Measurement { jobs: 200, elapsed: 1000, inserted: 0 }
   expect details.usage == [Usage { calls: 200, cycles: 2000 }]
 }
@@ -51,16 +49,6 @@ test "a trial can be repeated, and other trials and seeds differ" {
 test "a deadlocked program has no measurement" {
   workload = samples.parse("cores 1; routine a 1; queue q 5; thread t; run a; push q; done")
   expect Bench { workload, length: 100, seed: 1 }.observe(0, none) fails Deadlock { .. }
-}
-
-// The producer does a job in 10 cycles until the queue is full, and then in 20. That takes three
-// calls for each item that the queue holds.
-fn backlog(capacity: Int) -> Text {
-  """
-    cores 2; routine make 10; routine use 20; queue q {capacity}
-    thread producer; run make; push q; done
-    thread consumer; pop q; run use
-    """
 }
 
 fn measure_patiently(lines: Str, trial: Int, patience: Int = 9000) -> Measurement {
@@ -122,7 +110,7 @@ test "the wait for a queue is limited, whatever steps the threads spend it on" (
 }
 
 fn gives_up_after(effort: Int, clock: Int, inserted: Int) -> Bool {
-  bench = Bench { workload: samples.parse(steady), length: 1, patience: settling_calls }
+  bench = Bench { workload: samples.parse(two_workers), length: 1, patience: settling_calls }
   bench.is_out_of_patience(Reading {
     clock,
     inserted,
@@ -418,12 +406,12 @@ fn length_for(lines: Str, min_jobs: Int = 100) -> Int {
 }
 
 test "the length suits the program's costs and its rarest routine" {
-  expect length_for(steady) == 20_000
-  expect length_for(steady, min_jobs: 4000) == 50_000
+  expect length_for(two_workers) == 20_000
+  expect length_for(two_workers, min_jobs: 4000) == 50_000
   expect length_for("cores 1; routine a 1000000; routine unused 1; thread t; run a; done")
     == 5_000_000_000
   expect length_for("cores 1; routine a 1000000000; thread t; run a; done") == length_limit
-  expect length_for("{steady}; routine rare 900; thread u; run rare") == 100_000
+  expect length_for("{two_workers}; routine rare 900; thread u; run rare") == 100_000
 }
 
 test "the length sees 4,000 jobs, 40 for each thread, and twice the minimum" {
@@ -436,8 +424,8 @@ test "the length sees 4,000 jobs, 40 for each thread, and twice the minimum" {
   expect length_for("cores 1; routine a 500; thread t; run a; done") == 2_000_000
   expect length_for("cores 1; routine a 501; thread t; run a; done") == 5_000_000
 
-  expect length_for(steady, min_jobs: 2000) == 20_000
-  expect length_for(steady, min_jobs: 2001) == 50_000
+  expect length_for(two_workers, min_jobs: 2000) == 20_000
+  expect length_for(two_workers, min_jobs: 2001) == 50_000
 }
 
 test "the length sees 40 laps of each thread, however many calls they make between them" {

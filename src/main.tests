@@ -2,106 +2,51 @@
 import random
 import server/scenarios { CommandResult, run_command, start_command }
 import ./experiments { Doubt }
-import ./samples
+import ./samples { backlog, one_worker, producing, serial }
 import ./workloads { GroupId, QueueId, RoutineId }
 
 // The workers could do a job every 100 cycles, but the saver takes 200.
 const pipeline = """
-  cores 5
-  routine crunch 400
-  routine save 200
-  queue results 1
-  thread worker 4
-    run crunch
-    push results
-  thread saver
-    pop results
-    run save
-    done
+  cores 5; routine crunch 400; routine save 200; queue results 1
+  thread worker 4; run crunch; push results
+  thread saver; pop results; run save; done
   """
 
 // Whenever one runner has the baton, the other is blocked.
 const relay = """
-  cores 3
-  routine carry 100
-  routine cheer 50
-  lock baton
-  thread runner 2
-    acquire baton
-    run carry
-    run cheer
-    release baton
-    done
-  thread bystander
-    run cheer
+  cores 3; routine carry 100; routine cheer 50; lock baton
+  thread runner 2; acquire baton; run carry; run cheer; release baton; done
+  thread bystander; run cheer
   """
 
 // Each thread needs 10 cycles for a job.
-const balanced = """
-  cores 2
-  routine make 10
-  routine use 10
-  queue items 1
-  thread producer
-    run make
-    push items
-  thread consumer
-    pop items
-    run use
-    done
+fn balanced(capacity: Int) -> Text {
   """
-
-// The producer only seems to set the pace until the queue is full.
-const backlog = """
-  cores 2
-  routine make 10
-  routine use 20
-  queue items 500
-  thread producer
-    run make
-    push items
-    done
-  thread consumer
-    pop items
-    run use
-  """
+    cores 2; routine make 10; routine use 10; queue items {capacity}
+    thread producer; run make; push items
+    thread consumer; pop items; run use; done
+    """
+}
 
 // The workers could do 1,000 jobs per million cycles, but the logger can only keep up with 800.
 fn logger(capacity: Int) -> Text {
   """
-    cores 8
-    routine handle 4000
-    routine write_log 1250
-    queue lines {capacity}
-    thread worker 4
-      run handle
-      push lines
-      done
-    thread logger
-      pop lines
-      run write_log
+    cores 8; routine handle 4000; routine write_log 1250; queue lines {capacity}
+    thread worker 4; run handle; push lines; done
+    thread logger; pop lines; run write_log
     """
 }
 
-fn with_tool(scene: fn()) {
-  files: List<(Str, [u8])> = [
-    ("pipeline", pipeline),
-    ("relay", relay),
-    ("balanced", balanced),
-    ("backlog", backlog),
-    ("typo", "cores 1\nrutine a 1"),
-    ("alone", "cores 1\nroutine a 10\nthread t\nrun a\ndone"),
-    ("empty", ""),
-    ("stuck", "cores 1\nroutine a 1\nqueue q 1\nthread t\nrun a\npop q\ndone"),
-  ]
+// The program's file is named `program`, unless another name is given.
+fn with_program(program: Str, file_name: Str = "program", scene: fn()) {
+  text = samples.file_text(program)
+  files: List<(Str, [u8])> = [(file_name, text)]
   scenarios.run(main, autostart: false, files: files, scene)
 }
 
-// Runs a command line that calls the program's file `program`.
-fn result_for(program: Str, command: Str) -> CommandResult {
+fn result_for(program: Str, command: Str, file_name: Str = "program") -> CommandResult {
   var ran = CommandResult {}
-  files: List<(Str, [u8])> = [("program", program)]
-  scenarios.run(main, autostart: false, files: files, () => { ran = run_command(command) })
+  with_program(program, file_name, () => { ran = run_command(command) })
   ran
 }
 
@@ -116,77 +61,65 @@ fn refusal(exit_code: Int, message: Str) -> CommandResult {
 }
 
 test "profile ranks the routines and charts each one" with scenarios {
-  with_tool(() => {
-    expect run_command("profile pipeline --cycles 168000") == CommandResult {
-      stdout: """
-        Optimize save, even though crunch is the busiest routine.
+  expect output_for(pipeline, "profile program --cycles 168000") == """
+    Optimize save, even though crunch is the busiest routine.
 
-        Baseline: 5,000 jobs per million cycles
-        252 experiments of 168,000 cycles each
+    Baseline: 5,000 jobs per million cycles
+    252 experiments of 168,000 cycles each
 
-        routine   busy  gain at 30%  gain at 60%  gain at 90%  experiments
-        save     33.3%       +42.9%      +100.0%      +100.0%          216
-        crunch   66.7%         0.0%         0.0%         0.0%           12
+    routine   busy  gain at 30%  gain at 60%  gain at 90%  experiments
+    save     33.3%       +42.9%      +100.0%      +100.0%          216
+    crunch   66.7%         0.0%         0.0%         0.0%           12
 
-        save
-        speedup  throughput     gain
-             0%       5,000                 ░░░░░░░░░░░░░░░░░░░░
-            10%       5,556   +11.1%  ±0.3  ░░░░░░░░░░░░░░░░░░░░██
-            20%       6,250   +25.0%  ±0.3  ░░░░░░░░░░░░░░░░░░░░█████
-            30%       7,143   +42.9%  ±0.3  ░░░░░░░░░░░░░░░░░░░░████████▌
-            40%       8,333   +66.7%  ±0.4  ░░░░░░░░░░░░░░░░░░░░█████████████▌
-            50%      10,000  +100.0%  ±0.4  ░░░░░░░░░░░░░░░░░░░░████████████████████
-            60%      10,000  +100.0%  ±0.4  ░░░░░░░░░░░░░░░░░░░░████████████████████
-            70%      10,000  +100.0%  ±0.4  ░░░░░░░░░░░░░░░░░░░░████████████████████
-            80%      10,000  +100.0%  ±0.4  ░░░░░░░░░░░░░░░░░░░░████████████████████
-            90%      10,000  +100.0%  ±0.4  ░░░░░░░░░░░░░░░░░░░░████████████████████
+    save
+    speedup  throughput     gain
+         0%       5,000                 ░░░░░░░░░░░░░░░░░░░░
+        10%       5,556   +11.1%  ±0.3  ░░░░░░░░░░░░░░░░░░░░██
+        20%       6,250   +25.0%  ±0.3  ░░░░░░░░░░░░░░░░░░░░█████
+        30%       7,143   +42.9%  ±0.3  ░░░░░░░░░░░░░░░░░░░░████████▌
+        40%       8,333   +66.7%  ±0.4  ░░░░░░░░░░░░░░░░░░░░█████████████▌
+        50%      10,000  +100.0%  ±0.4  ░░░░░░░░░░░░░░░░░░░░████████████████████
+        60%      10,000  +100.0%  ±0.4  ░░░░░░░░░░░░░░░░░░░░████████████████████
+        70%      10,000  +100.0%  ±0.4  ░░░░░░░░░░░░░░░░░░░░████████████████████
+        80%      10,000  +100.0%  ±0.4  ░░░░░░░░░░░░░░░░░░░░████████████████████
+        90%      10,000  +100.0%  ±0.4  ░░░░░░░░░░░░░░░░░░░░████████████████████
 
-        crunch
-        speedup  throughput  gain
-             0%       5,000              ░░░░░░░░░░░░░░░░░░░░
-            30%       5,000  0.0%  ±0.3  ░░░░░░░░░░░░░░░░░░░░
-            60%       5,000  0.0%  ±0.3  ░░░░░░░░░░░░░░░░░░░░
-            90%       5,000  0.0%  ±0.3  ░░░░░░░░░░░░░░░░░░░░
+    crunch
+    speedup  throughput  gain
+         0%       5,000              ░░░░░░░░░░░░░░░░░░░░
+        30%       5,000  0.0%  ±0.3  ░░░░░░░░░░░░░░░░░░░░
+        60%       5,000  0.0%  ±0.3  ░░░░░░░░░░░░░░░░░░░░
+        90%       5,000  0.0%  ±0.3  ░░░░░░░░░░░░░░░░░░░░
 
-        """,
-    }
-  })
+    """
 }
 
 test "profile gives no advice and no numbers if jobs are too few" with scenarios {
-  with_tool(() => {
-    output = run_command("profile pipeline --cycles 19800").stdout
-    expect output.starts_with("Inconclusive: 36 experiments completed fewer than 100 jobs.")
-    expect output.count("%  inconclusive\n") == 8 and not output.contains("±")
-  })
+  output = output_for(pipeline, "profile program --cycles 19800")
+  expect output.starts_with("Inconclusive: 36 experiments completed fewer than 100 jobs.")
+  expect output.count("%  inconclusive\n") == 8 and not output.contains("±")
 }
 
 test "profile says if the busiest routine is the best, or if none helps" with scenarios {
-  with_tool(() => {
-    expect run_command("profile relay --cycles 30000").stdout
-      .starts_with("Optimize carry, even though cheer is the busiest routine.")
-    expect run_command("profile alone --cycles 2000").stdout
-      .starts_with("Optimize a, which is also the busiest routine.")
-    expect run_command("profile balanced --cycles 5000").stdout
-      .starts_with("No routine, sped up alone, clearly averages a gain of +1.0% or more.")
-  })
+  expect output_for(relay, "profile program --cycles 30000")
+    .starts_with("Optimize carry, even though cheer is the busiest routine.")
+  expect output_for(one_worker, "profile program --cycles 2000")
+    .starts_with("Optimize a, which is also the busiest routine.")
+  expect output_for(balanced(1), "profile program --cycles 5000")
+    .starts_with("No routine, sped up alone, clearly averages a gain of +1.0% or more.")
 }
 
 test "run shows the throughput and the busiest routines" with scenarios {
-  with_tool(() => {
-    expect run_command("run pipeline --cycles 40000") == CommandResult {
-      stdout: """
-        200 jobs in 40,000 cycles: 5,000 jobs per million cycles
+  expect output_for(pipeline, "run program --cycles 40000") == """
+    200 jobs in 40,000 cycles: 5,000 jobs per million cycles
 
-        routine  calls  cycles   busy
-        crunch     200  80,000  66.7%
-        save       200  40,000  33.3%
+    routine  calls  cycles   busy
+    crunch     200  80,000  66.7%
+    save       200  40,000  33.3%
 
-        """,
-    }
+    """
 
-    expect run_command("run pipeline").stdout.starts_with("5,000 jobs in 1,000,000 cycles")
-  })
+  expect output_for(pipeline, "run program").starts_with("5,000 jobs in 1,000,000 cycles")
 }
 
 // The shaders use the most cycles, but every frame waits for the physics.
@@ -194,7 +127,7 @@ const frames = """
   cores 5; routine shade 400; routine physics 1000; barrier frame
   thread shader 4; run shade; wait frame
   thread world; run physics; wait frame; done
-  """.replace(";", "\n")
+  """
 
 test "at a barrier, a speedup only helps until another thread is the slowest" with scenarios {
   expect output_for(frames, "profile program --cycles 504000") == """
@@ -286,62 +219,52 @@ test "a call that outlasts an experiment is only busy for the cycles that were m
 }
 
 test "experiment shows the subtraction, and each thread's delays" with scenarios {
-  with_tool(() => {
-    expect run_command("experiment relay carry 50 --cycles 20000") == CommandResult {
-      stdout: """
-        Experiment: carry sped up by 50%
+  expect output_for(relay, "experiment program carry 50 --cycles 20000") == """
+    Experiment: carry sped up by 50%
 
-        cycles on the clock   30,000
-        less inserted delays  10,000
-        effective cycles      20,000
+    cycles on the clock   30,000
+    less inserted delays  10,000
+    effective cycles      20,000
 
-        200 jobs in 20,000 cycles: 10,000 jobs per million cycles
+    200 jobs in 20,000 cycles: 10,000 jobs per million cycles
 
-        thread     inserted  paused for  sat through blocked
-        runner 1      5,000           0                5,000
-        runner 2      5,000           0                5,000
-        bystander         0      10,000                    0
+    thread     inserted  paused for  sat through blocked
+    runner 1      5,000           0                5,000
+    runner 2      5,000           0                5,000
+    bystander         0      10,000                    0
 
-        """,
-    }
-  })
+    """
 }
 
 test "an experiment with one job too few is labeled inconclusive" with scenarios {
-  with_tool(() => {
-    command = each("run pipeline", "experiment pipeline crunch 50")
-    expect run_command("{command} --cycles 20000").stdout
-      .contains("100 jobs in 20,000 cycles: 5,000 jobs")
-    expect run_command("{command} --cycles 19800").stdout
-      .contains("99 jobs in 19,800 cycles: inconclusive (fewer than 100 jobs)")
-    expect run_command("{command} --cycles 200 --min-jobs 1").stdout
-      .contains("0 jobs in 200 cycles: inconclusive (fewer than 1 job)")
-    expect run_command("{command} --cycles 4000 --min-jobs 20").stdout
-      .contains("20 jobs in 4,000 cycles: 5,000 jobs")
-  })
+  command = each("run program", "experiment program crunch 50")
+  expect output_for(pipeline, "{command} --cycles 20000")
+    .contains("100 jobs in 20,000 cycles: 5,000 jobs")
+  expect output_for(pipeline, "{command} --cycles 19800")
+    .contains("99 jobs in 19,800 cycles: inconclusive (fewer than 100 jobs)")
+  expect output_for(pipeline, "{command} --cycles 200 --min-jobs 1")
+    .contains("0 jobs in 200 cycles: inconclusive (fewer than 1 job)")
+  expect result_for(pipeline, "{command} --cycles 4000 --min-jobs 20").stdout
+    .contains("20 jobs in 4,000 cycles: 5,000 jobs")
 }
 
 test "check compares a prediction with the real thing" with scenarios {
-  with_tool(() => {
-    expect run_command("check pipeline save 20 --cycles 40000") == CommandResult {
-      stdout: """
-        Throughput with save sped up by 20%
+  expect output_for(pipeline, "check program save 20 --cycles 40000") == """
+    Throughput with save sped up by 20%
 
-        predicted  +25.0% ±1.2  24 runs of 40,000 cycles, delaying the other threads
-        real       +25.0% ±0.2  8 runs of 400,000 cycles, with its costs lowered
+    predicted  +25.0% ±1.2  24 runs of 40,000 cycles, delaying the other threads
+    real       +25.0% ±0.2  8 runs of 400,000 cycles, with its costs lowered
 
-        Confirmed: they agree, within their margins of error.
+    Confirmed: they agree, within their margins of error.
 
-        """,
-    }
+    """
 
-    wrong = run_command("check backlog make 50 --cycles 2000")
-    expect wrong.exit_code == 1 and wrong.stdout.contains("Refuted: they differ")
+  wrong = result_for(backlog(500), "check program make 50 --cycles 2000")
+  expect wrong.exit_code == 1 and wrong.stdout.contains("Refuted: they differ")
 
-    short = run_command("check pipeline save 20 --cycles 4000")
-    expect short.exit_code == 1 and short.stdout.contains("predicted  inconclusive (fewer than 100")
-    expect short.stdout.contains("Inconclusive: too few jobs were completed.")
-  })
+  short = result_for(pipeline, "check program save 20 --cycles 4000")
+  expect short.exit_code == 1 and short.stdout.contains("predicted  inconclusive (fewer than 100")
+  expect short.stdout.contains("Inconclusive: too few jobs were completed.")
 }
 
 test "experiment applies several speedups, and lists them in the file's order" with scenarios {
@@ -349,7 +272,7 @@ test "experiment applies several speedups, and lists them in the file's order" w
     cores 2; routine a 3; routine b 7; routine c 2; lock l
     thread t 2; run a; acquire l; run b; release l; done
     thread u; acquire l; run c; release l; run a
-    """.replace(";", "\n")
+    """
   expect output_for(cheap, "experiment program b 30 a 50 --cycles 2000") == """
     Experiment: a sped up by 50%, b sped up by 30%
 
@@ -375,7 +298,7 @@ const tuned = """
   thread filterer 3; pop a; run filter; push b
   thread encoder 2; pop b; run encode; push c
   thread saver; pop c; run save; done
-  """.replace(";", "\n")
+  """
 
 test "check lowers the costs of several routines together" with scenarios {
   expect output_for(tuned, "check program decode 20 filter 20 encode 50") == """
@@ -401,7 +324,7 @@ test "a bad pair is refused, with the reason" with scenarios {
 }
 
 test "a deadlock lists every speedup, but a bad pair is refused first" with scenarios {
-  program = "cores 1\nroutine a 1\nroutine b 1\nqueue q 1\nthread t\nrun a\npop q\ndone"
+  program = "cores 1; routine a 1; routine b 1; queue q 1; thread t; run a; pop q; done"
   expect result_for(program, "experiment program b 99 a 1 --cycles 9")
     == refusal(3, "deadlock with a sped up by 1%, b sped up by 99%: t is stuck at `pop q`")
   expect result_for(program, "check program a 5 a 5") == refusal(2, "a is named twice")
@@ -413,7 +336,7 @@ test "check reports a deadlock that only comes with the speedup, unless a routin
     cores 2; routine a 100; routine b 400; routine c 10; lock x; lock y; barrier end
     thread one; run a; acquire x; run c; acquire y; release y; release x; wait end; done
     thread two; run b; acquire y; run c; acquire x; release x; release y; wait end
-    """.replace(";", "\n")
+    """
   expect result_for(program, "check program b 75") == refusal(
     3,
     "deadlock with b sped up by 75%: one is stuck at `acquire y`; two is stuck at `acquire x`",
@@ -421,8 +344,6 @@ test "check reports a deadlock that only comes with the speedup, unless a routin
   expect result_for(program, "check program b 75 d 10")
     == refusal(2, "the program has no routine named d")
 }
-
-const serial = "cores 1\nroutine a 500\nroutine b 500\nthread t\nrun a\nrun b\ndone\n"
 
 test "plan speeds up the stages that only help together, and no others" with scenarios {
   expect output_for(tuned, "plan program 20 {each("", "unused 50")}") == """
@@ -441,7 +362,7 @@ test "plan speeds up the stages that only help together, and no others" with sce
 }
 
 test "plan leaves out a routine that it can do without" with scenarios {
-  expect output_for(serial, "plan program 20") == """
+  expect output_for(serial(500, 500), "plan program 20") == """
     To gain 20%, speed up 1 routine.
 
     routine  speedup  gain without it
@@ -456,7 +377,7 @@ test "plan leaves out a routine that it can do without" with scenarios {
 
 test "a pair sets one routine's limit, and --limit the others', which is 90 by default"
     with scenarios {
-  expect output_for(serial, "plan program 60 b 20 --limit 70") == """
+  expect output_for(serial(500, 500), "plan program 60 b 20 --limit 70") == """
     To gain 60%, speed up 2 routines.
 
     routine  speedup  gain without it
@@ -468,19 +389,20 @@ test "a pair sets one routine's limit, and --limit the others', which is 90 by d
     Pairs for check: a 60 b 20
 
     """
-  expect output_for(serial, "--limit 0 plan program 20 a 90").ends_with("check: a 40\n")
-  expect output_for(serial, "plan program 800 --cycles 100000").ends_with("check: a 90 b 90\n")
+  expect output_for(serial(500, 500), "--limit 0 plan program 20 a 90").ends_with("check: a 40\n")
+  expect output_for(serial(500, 500), "plan program 800 --cycles 100000")
+    .ends_with("check: a 90 b 90\n")
 }
 
 test "there's no plan if the gain at the limits, less its margin, falls short" with scenarios {
-  expect result_for(serial, "plan program 25 a 0 --limit 40") == CommandResult {
+  expect result_for(serial(500, 500), "plan program 25 a 0 --limit 40") == CommandResult {
     exit_code: 1,
     stdout: "No plan found: with every routine at its limit, the gain is +25.0% ±0.1.\n",
   }
 }
 
 test "plan is inconclusive if its baselines have too few jobs" with scenarios {
-  expect result_for(serial, "plan program 20 --cycles 50000") == CommandResult {
+  expect result_for(serial(500, 500), "plan program 20 --cycles 50000") == CommandResult {
     exit_code: 1,
     stdout: "Inconclusive: too few jobs were completed. Try more --cycles.\n",
   }
@@ -491,7 +413,7 @@ test "plan is inconclusive if a pool would take too long to spread out" with sce
     cores 4; routine read 1000; routine work 500; queue rows 16
     thread reader; run read; push rows
     thread worker 1000; pop rows; pop rows; run work; done
-    """.replace(";", "\n")
+    """
   expect result_for(program, "plan program 10") == CommandResult {
     exit_code: 1,
     stdout: "Inconclusive: the batches of thread worker hadn't had time to spread out. Try more --cycles.\n",
@@ -530,12 +452,12 @@ test "a bad gain or limit is refused, with the reason" with scenarios {
     ("20 --limit 100", bad_option),
     ("20 --limit -10", bad_option),
   )
-  expect result_for(serial, "plan program {arguments}") == refusal(2, reason)
+  expect result_for(serial(500, 500), "plan program {arguments}") == refusal(2, reason)
 }
 
 test "no other command takes --limit" with scenarios {
   command = each("run program", "profile program", "experiment program a 5", "check program a 5")
-  expect result_for(serial, "{command} --limit 90")
+  expect result_for(serial(500, 500), "{command} --limit 90")
     == refusal(2, "--limit only goes with plan (see --help)")
 }
 
@@ -550,14 +472,14 @@ data Stage { threads: Int, cost: Int }
 // Each stage takes its items from the one before, through a queue that can be slow to fill.
 fn pipeline_of(stages: [Stage], cores: Int, edit rng: random.Rng) -> Text {
   counting = rng.below(stages.size)
-  var text = "cores {cores}\n"
+  var text = "cores {cores};"
   for i, stage in stages {
-    text += "routine r{i} {stage.cost}\nqueue q{i} {[0, 40, 700, 3000][rng.below(4)]}\n"
-    text += "thread t{i} {stage.threads}\n"
-    if i > 0 { text += "pop q{i - 1}\n" }
-    text += "run r{i}\n"
-    if i < stages.size - 1 { text += "push q{i}\n" }
-    if i == counting { text += "done\n" }
+    text += "routine r{i} {stage.cost}; queue q{i} {[0, 40, 700, 3000][rng.below(4)]};"
+    text += "thread t{i} {stage.threads};"
+    if i > 0 { text += "pop q{i - 1};" }
+    text += "run r{i};"
+    if i < stages.size - 1 { text += "push q{i};" }
+    if i == counting { text += "done;" }
   }
 
   text
@@ -601,14 +523,10 @@ test "without --cycles, any pipeline's rate is the one that it can sustain" (
     and (rate / sustained_rate(stages, has_one_core) - 1.0).abs() <= 0.005
 }
 
-// A hundred threads that each finish 64 jobs at a time, so that one call each makes plenty of jobs.
-fn batches(steps: Str) -> Text {
-  "cores 100\nroutine a 1000\nthread t 100\n{steps.replace("batch", "done\n".repeat(64))}\n"
-}
-
-test "without --cycles, a speedup shows in threads that finish their jobs in batches"
-    with scenarios {
-  program = batches(each("run a\nbatch", "batch\nrun a"))
+test "without --cycles, a speedup shows in threads that complete many jobs at once" with scenarios {
+  // With 64 jobs at a time, one call by each thread makes plenty.
+  jobs = "done;".repeat(64)
+  program = "cores 100; routine a 1000; thread t 100; {each("run a; {jobs}", "{jobs} run a")}"
   expect reported_rate(output_for(program, "run program")) == 6_400_000.0
   expect reported_rate(output_for(program, "experiment program a 20")) is some(rate)
     and (rate / 8_000_000.0 - 1.0).abs() <= 0.025
@@ -702,7 +620,7 @@ test "with --cycles, any command warns of just what would make its experiments i
   length = rng.between(200, 2000)
   nap = length * rng.between(4, 12) / 100
   program = pipeline_of(stages, [2, 12][rng.below(2)], edit rng)
-    + "routine nap {nap / 2}..{nap * 3 / 2}\nthread napper\nrun nap\n{"done".repeat(rng.below(2))}"
+    + "routine nap {nap / 2}..{nap * 3 / 2}; thread napper; run nap; {"done".repeat(rng.below(2))}"
 
   // With no patience, an experiment has the same one round, and is inconclusive if that fails.
   workload = samples.parse(program)
@@ -730,18 +648,9 @@ test "with --cycles, any command warns of just what would make its experiments i
     == if command == "check" and not ran.stdout.contains("Confirmed") { 1 } else { 0 }
 }
 
-// Its queue never gets full, and fills for as long as making an item is quicker than using one.
-fn producing(make: Int, use: Int) -> Text {
-  """
-    cores 2; routine make {make}; routine use {use}; routine unused 1; queue q 1000000
-    thread producer; run make; push q; done
-    thread consumer; pop q; run use
-    """.replace(";", "\n")
-}
-
 test "with --cycles, a thread that puts items back doesn't hide a queue that's filling"
     with scenarios {
-  program = "{producing(1000, 2000)}\nroutine poll 1\nthread poller\npop q\nrun poll\npush q"
+  program = "{producing(1000, 2000)}; routine poll 1; thread poller; pop q; run poll; push q"
   ran = result_for(program.replace("cores 2", "cores 3"), "run program --cycles 100000")
   expect ran.exit_code == 0 and reported_rate(ran.stdout) == 1000.0
   expect ran.stderr == "whatif: warning: queue q hadn't settled, so these rates may not last\n"
@@ -755,7 +664,7 @@ test "two queues that only fail to settle together are both named" with scenario
     thread poller; pop tasks; run poll; push retry
     thread retrier; pop retry; run poll; push tasks
     thread finisher; pop tasks; run finish
-    """.replace(";", "\n")
+    """
   expect result_for(program, "run program --cycles 1000000") == CommandResult {
     stdout: """
       100 jobs in 1,000,000 cycles: 100.0 jobs per million cycles
@@ -776,7 +685,7 @@ test "a warning names a queue, a slow thread and a pool, in that order" with sce
     thread reader; run read; push rows
     thread worker 20; pop rows; pop rows; pop rows; pop rows; run work; push lines; done
     thread logger; pop lines; run flush
-    """.replace(";", "\n")
+    """
   expect result_for(program, "run program --cycles 16000") == CommandResult {
     stdout: """
       400 jobs in 16,000 cycles: 25,000 jobs per million cycles
@@ -805,7 +714,7 @@ test "a profile warns of a queue that only fills under a speedup" with scenarios
 }
 
 test "a profile warns of a thread that's only too slow in the baselines" with scenarios {
-  program = "cores 1\nroutine a 100\nthread t\nrun a\ndone\n"
+  program = "cores 1; routine a 100; thread t; run a; done"
   expect result_for(program, "profile program --cycles 900 --min-jobs 1").stderr
     == "whatif: warning: thread t went through its steps fewer than 10 times, so these rates may not last\n"
   expect output_for(program, "profile program --cycles 1000 --min-jobs 1").starts_with("Optimize a")
@@ -826,7 +735,7 @@ test "a warning follows each of plan's three reports" with scenarios {
 }
 
 test "plan warns of a queue that only filled in sets that it passed over" with scenarios {
-  program = balanced.replace("items 1", "items 1000000")
+  program = balanced(1_000_000)
   expect output_for(program, "check program make 20 use 20 --cycles 4000").contains("Confirmed")
   expect result_for(program, "plan program 900 --cycles 4000").stderr == ""
 
@@ -841,7 +750,7 @@ test "a deadlock in any set that plan tries ends it, with no report or warning" 
     cores 2; routine a 100; routine b 200; routine c 10; lock x; lock y; barrier end
     thread one; run a; acquire x; run c; acquire y; release y; release x; wait end; done
     thread two; run b; acquire y; run c; acquire x; release x; release y; wait end
-    """.replace(";", "\n")
+    """
   options = "b 90 --limit 0 --cycles 2000 --min-jobs 1"
   stopped_short = result_for(program, "plan program 10 {options}")
   expect stopped_short.exit_code == 0 and stopped_short.stderr.contains("warning: threads one, two")
@@ -852,7 +761,7 @@ test "a deadlock in any set that plan tries ends it, with no report or warning" 
 }
 
 test "a program with no queue has nothing to wait for" with scenarios {
-  expect output_for("cores 1\nroutine a 10\nthread t\nrun a\ndone\n", "run program") == """
+  expect output_for(one_worker, "run program") == """
     5,000 jobs in 50,000 cycles: 100,000 jobs per million cycles
 
     routine  calls  cycles    busy
@@ -861,7 +770,7 @@ test "a program with no queue has nothing to wait for" with scenarios {
     """
 }
 
-const napping = "cores 1\nroutine work 400\nthread t\nrun work\nsleep 600\ndone\n"
+const napping = "cores 1; routine work 400; thread t; run work; sleep 600; done"
 
 test "a sleep takes time, but has no row and adds no busy cycles" with scenarios {
   expect output_for(napping, "run program") == """
@@ -874,7 +783,7 @@ test "a sleep takes time, but has no row and adds no busy cycles" with scenarios
 }
 
 test "workers that sleep leave their cores to the others" with scenarios {
-  program = "cores 2\nroutine handle 1000\nthread worker 6\nrun handle\nsleep 3000\ndone\n"
+  program = "cores 2; routine handle 1000; thread worker 6; run handle; sleep 3000; done"
   expect output_for(program, "run program --cycles 4000000") == """
     6,000 jobs in 4,000,000 cycles: 1,500 jobs per million cycles
 
@@ -885,7 +794,7 @@ test "workers that sleep leave their cores to the others" with scenarios {
 }
 
 test "workers do as many jobs with their sleep written first" with scenarios {
-  server = "cores 2\nroutine work 1000\nthread worker 6\nsleep 3000\nrun work\ndone\n"
+  server = "cores 2; routine work 1000; thread worker 6; sleep 3000; run work; done"
   expect output_for(server, "run program --cycles 4000000") == """
     6,000 jobs in 4,000,000 cycles: 1,500 jobs per million cycles
 
@@ -903,7 +812,7 @@ test "workers that begin with two sleeps get no plan that would miss its gain" w
   program = """
     cores 2; routine work 1000
     thread worker 6; sleep 3000..3600; sleep 1500; run work; done
-    """.replace(";", "\n")
+    """
   expect reported_rate(output_for(program, "run program")) is some(rate) and 997.0 <= rate <= 1002.0
   expect result_for(program, "plan program 25 --limit 30") == CommandResult {
     exit_code: 1,
@@ -917,7 +826,7 @@ test "a thread whose sleep isn't its very first step still gives way" with scena
     thread first; sleep 150; run a; done
     thread second; acquire disk; sleep 150; release disk; run b; done
     thread third; run c
-    """.replace(";", "\n")
+    """
   expect output_for(program, "run program --cycles 1200000") == """
     3,600 jobs in 1,200,000 cycles: 3,000 jobs per million cycles
 
@@ -933,7 +842,7 @@ test "a thread that sleeps with a lock holds the others up" with scenarios {
   program = """
     cores 4; routine prepare 300; routine write 100; lock log
     thread writer 3; run prepare; acquire log; run write; sleep 1900; release log; done
-    """.replace(";", "\n")
+    """
   expect output_for(program, "run program") == """
     5,000 jobs in 10,000,000 cycles: 500.0 jobs per million cycles
 
@@ -950,7 +859,7 @@ test "threads that wake as another acts go in the file's order" with scenarios {
     thread first; run a; sleep 200; run a; done
     thread middle; run b
     thread last; run c; sleep 200; run c; done
-    """.replace(";", "\n")
+    """
   expect output_for(program, "run program --cycles 1000000") == """
     1,668 jobs in 1,000,000 cycles: 1,668 jobs per million cycles
 
@@ -967,7 +876,7 @@ test "a sleep can have a range, beside a routine that's named sleep" with scenar
     cores 2; routine sleep 100; routine eat 1000; queue q 0
     thread maker; run sleep; push q; sleep 300..800
     thread eater; pop q; run eat; done
-    """.replace(";", "\n")
+    """
   expect output_for(program, "run program --cycles 1000000") == """
     1,000 jobs in 1,000,000 cycles: 1,000 jobs per million cycles
 
@@ -998,7 +907,7 @@ test "no command speeds up a sleep, or charts one" with scenarios {
 }
 
 test "a bad sleep is reported, and so is a deadlock beside a good one" with scenarios {
-  bad = "cores 1\nroutine work 400\nthread t\nrun work\nsleep 1..1000000000\nsleep 0\ndone\n"
+  bad = "cores 1; routine work 400; thread t; run work; sleep 1..1000000000; sleep 0; done"
   expect result_for(bad, "run program")
     == refusal(2, "program:6: a sleep's length has to be a whole number from 1 to 1,000,000,000")
 
@@ -1006,12 +915,12 @@ test "a bad sleep is reported, and so is a deadlock beside a good one" with scen
     cores 4; routine work 100; queue q 1
     thread napper; run work; sleep 900; done
     thread starved; pop q; run work
-    """.replace(";", "\n")
+    """
   expect result_for(stuck, "run program") == refusal(3, "deadlock: starved is stuck at `pop q`")
 }
 
 test "a report depends on --seed, which is 1 unless it's given" with scenarios {
-  program = "cores 1\nroutine a 1..99\nthread t\nrun a\ndone\n"
+  program = "cores 1; routine a 1..99; thread t; run a; done"
   command = each("run program", "experiment program a 9", "profile program")
   usual = output_for(program, "{command} --cycles 9000")
   expect output_for(program, "{command} --cycles 9000 --seed 1") == usual
@@ -1019,31 +928,30 @@ test "a report depends on --seed, which is 1 unless it's given" with scenarios {
 }
 
 test "without --cycles, a higher --min-jobs makes experiments longer" with scenarios {
-  with_tool(() => {
-    expect run_command("run alone --min-jobs 6000").stdout
-      .starts_with("20,000 jobs in 200,000 cycles: 100,000 jobs")
-  })
+  expect output_for(one_worker, "run program --min-jobs 6000")
+    .starts_with("20,000 jobs in 200,000 cycles: 100,000 jobs")
 }
 
 test "a bad file, a bad option and a deadlock are reported" with scenarios {
-  with_tool(() => {
-    expect run_command("run missing") == refusal(2, "missing: no such file or folder")
-    expect run_command("run typo") == refusal(2, "typo:2: `rutine` isn't a declaration or a step")
-    expect run_command("run empty")
-      == refusal(2, "empty: say how many cores there are, as in `cores 4`")
-    expect run_command("run pipeline --cycles 0").exit_code == 2
-    expect run_command("experiment pipeline save {each(0, 100)}").exit_code == 2
-    expect run_command("experiment pipeline sav 5 --cycles 9")
-      == refusal(2, "the program has no routine named sav")
-    expect run_command("experiment stuck a 5 --cycles 9")
-      == refusal(3, "deadlock with a sped up by 5%: t is stuck at `pop q`")
-    expect run_command("run stuck") == refusal(3, "deadlock: t is stuck at `pop q`")
-  })
+  expect result_for(pipeline, "run missing") == refusal(2, "missing: no such file or folder")
+  expect result_for("cores 1; rutine a 1", "run typo", file_name: "typo")
+    == refusal(2, "typo:2: `rutine` isn't a declaration or a step")
+  expect result_for("", "run empty", file_name: "empty")
+    == refusal(2, "empty: say how many cores there are, as in `cores 4`")
+  expect result_for(pipeline, "run program --cycles 0").exit_code == 2
+  expect result_for(pipeline, "experiment program save {each(0, 100)}").exit_code == 2
+  expect result_for(pipeline, "experiment program sav 5 --cycles 9")
+    == refusal(2, "the program has no routine named sav")
+
+  stuck = "cores 1; routine a 1; queue q 1; thread t; run a; pop q; done"
+  expect result_for(stuck, "experiment program a 5 --cycles 9")
+    == refusal(3, "deadlock with a sped up by 5%: t is stuck at `pop q`")
+  expect result_for(stuck, "run program") == refusal(3, "deadlock: t is stuck at `pop q`")
 }
 
 test "a reader that goes away ends the tool with 141" with scenarios {
-  with_tool(() => {
-    process = start_command(each("run pipeline --cycles 1000", "--help"))
+  with_program(pipeline, () => {
+    process = start_command(each("run program --cycles 1000", "--help"))
     process.close_output()
     expect process.wait_for_exit(1m) == 141
   })

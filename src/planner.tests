@@ -1,6 +1,6 @@
 import random
 import ./plain_planner
-import ./samples
+import ./samples { lock_poller, serial }
 
 data Request { bench: Bench, wanted: Gain, limits: List<PercentOrZero> }
 
@@ -34,10 +34,6 @@ fn plan_for(lines: Str, length: Int, wanted: Gain, limits: [PercentOrZero]) -> L
   plan.percents.map(percent => Int(percent))
 }
 
-fn serial(a: Int, b: Int) -> Text {
-  "cores 1; routine a {a}; routine b {b}; thread t; run a; run b; done"
-}
-
 test "the least busy routine is lowered first, and ties go in the file's order" {
   expect plan_for(serial(51, 49), 50_000, 20, [90, 90]) == [40, 0]
   expect plan_for(serial(49, 51), 50_000, 20, [90, 90]) == [0, 40]
@@ -56,19 +52,12 @@ test "with every limit at 0, nothing is gained" {
   expect outcome_for(serial(5, 5), 2000, 1, [0, 0]) is :out_of_reach(found) and found.gain == 0.0
 }
 
-// The less the poller naps, the more it keeps the worker from the lock.
-const poller = """
-  cores 2; routine work 10; routine nap 400; routine poll 100; lock l
-  thread worker; acquire l; run work; release l; done
-  thread poller; run nap; acquire l; run poll; release l
-  """
-
 test "a routine is lowered again once a harmful speedup is gone" {
   // While nap is sped up, work needs 50%.
-  expect plan_for(poller, 20_000, 40, [50, 50, 0]) == [30, 0, 0]
+  expect plan_for(lock_poller, 20_000, 40, [50, 50, 0]) == [30, 0, 0]
 }
 
 test "a harmful speedup can hide a plan, until its routine is left alone" {
-  expect plan_for(poller, 20_000, 40, [30, 50, 0]) is none
-  expect plan_for(poller, 20_000, 40, [30, 0, 0]) == [30, 0, 0]
+  expect plan_for(lock_poller, 20_000, 40, [30, 50, 0]) is none
+  expect plan_for(lock_poller, 20_000, 40, [30, 0, 0]) == [30, 0, 0]
 }

@@ -89,26 +89,17 @@ test "two equally good routines are both followed to the end" {
 }
 
 test "a speedup that crowds out the jobs is a loss, or inconclusive if too few are left" {
-  lines = """
-    cores 2; routine work 10; routine nap 400; routine poll 100; lock l
-    thread worker; acquire l; run work; release l; done
-    thread poller; run nap; acquire l; run poll; release l
-    """
-  nap = profile_of(lines, 5000, min_jobs: 50).curves[2]
+  nap = profile_of(samples.lock_poller, 5000, min_jobs: 50).curves[2]
   expect Int(nap.routine) == 1
     and nap.points.all(point => point.estimate is some(e) and e.high() < 0.0)
 
-  found = profile_of(lines, 5000, min_jobs: 200)
+  found = profile_of(samples.lock_poller, 5000, min_jobs: 200)
   expect found.curves[2].points.map(point => point.estimate is none) == [false, false, true]
   expect found.inconclusive == 4 and found.advice() == :inconclusive
 }
 
 test "a queue that only fails to settle under a speedup still rules out any advice" {
-  workload = samples.parse("""
-    cores 2; routine make 20; routine use 10; queue q 1000000
-    thread producer; run make; push q; done
-    thread consumer; pop q; run use
-    """)
+  workload = samples.parse(samples.producer_and_consumer(20, 10, 1_000_000))
   found = profile(Bench { workload, length: 4000, patience: 1000 })
   expect found.baseline == 50_000.0
   expect found.curves[1].points.map(point => point.estimate is none) == [false, true, true]

@@ -3,10 +3,46 @@ import random
 import ./parser
 import ./workloads { Cost, Workload }
 
-// Semicolons stand for line breaks.
+// Tests write a program with semicolons for line breaks. This returns what its file would hold.
+pub fn file_text(lines: Str) -> Text { lines.replace(";", "\n") }
+
 pub fn parse(lines: Str) -> Workload {
-  parser.parse(lines.replace(";", "\n")) catch e { panic("line {e.line else 0}: {e.message}") }
+  parser.parse(file_text(lines)) catch e { panic("line {e.line else 0}: {e.message}") }
 }
+
+// In these two, each thread has a core, and does a job in 10 cycles.
+pub const one_worker = "cores 1; routine a 10; thread t; run a; done"
+pub const two_workers = "cores 2; routine a 10; thread t 2; run a; done"
+
+// One thread, whose jobs each take a call of two routines with these costs.
+pub fn serial(a: Int, b: Int) -> Text {
+  "cores 1; routine a {a}; routine b {b}; thread t; run a; run b; done"
+}
+
+// The producer does the jobs. Its queue fills if making an item is quicker than using one.
+pub fn producer_and_consumer(make: Int, use: Int, capacity: Int) -> Text {
+  """
+    cores 2; routine make {make}; routine use {use}; queue q {capacity}
+    thread producer; run make; push q; done
+    thread consumer; pop q; run use
+    """
+}
+
+// The producer does a job in 10 cycles until the queue is full, and then in 20. That takes three
+// calls for each item that the queue holds.
+pub fn backlog(capacity: Int) -> Text { producer_and_consumer(10, 20, capacity) }
+
+// Its queue never gets full, and it has a third routine that no thread runs.
+pub fn producing(make: Int, use: Int) -> Text {
+  "{producer_and_consumer(make, use, 1_000_000)}; routine unused 1"
+}
+
+// The less the poller naps, the more it keeps the worker from the lock.
+pub const lock_poller = """
+  cores 2; routine work 10; routine nap 400; routine poll 100; lock l
+  thread worker; acquire l; run work; release l; done
+  thread poller; run nap; acquire l; run poll; release l
+  """
 
 // Makes up a pipeline of up to three stages, with routines a, b and c. Costs are small, so that
 // threads often act in the same cycle. Only a tangled one can deadlock: it also takes locks in
