@@ -44,6 +44,59 @@ pub const lock_poller = """
   thread poller; run nap; acquire l; run poll; release l
   """
 
+// The workers could do a job every 100 cycles, but the saver takes 200.
+pub const slow_saver = """
+  cores 5; routine crunch 400; routine save 200; queue results 1
+  thread worker 4; run crunch; push results
+  thread saver; pop results; run save; done
+  """
+
+// Each of the first three stages can do a job every 1,000 cycles.
+pub const tuned = """
+  cores 8; routine decode 1000; routine filter 3000; routine encode 2000; routine save 100
+  routine unused 50; queue a 4; queue b 4; queue c 4
+  thread decoder; run decode; push a
+  thread filterer 3; pop a; run filter; push b
+  thread encoder 2; pop b; run encode; push c
+  thread saver; pop c; run save; done
+  """
+
+// Each thread needs 10 cycles for a job.
+pub fn balanced(capacity: Int) -> Text {
+  """
+    cores 2; routine make 10; routine use 10; queue items {capacity}
+    thread producer; run make; push items
+    thread consumer; pop items; run use; done
+    """
+}
+
+// The workers could do 1,000 jobs per million cycles, but the logger can only keep up with 800.
+pub fn logger(capacity: Int) -> Text {
+  """
+    cores 8; routine handle 4000; routine write_log 1250; queue lines {capacity}
+    thread worker 4; run handle; push lines; done
+    thread logger; pop lines; run write_log
+    """
+}
+
+pub data Stage { threads: Int, cost: Int }
+
+// Each stage takes its items from the one before, through a queue that can be slow to fill.
+pub fn pipeline_of(stages: [Stage], cores: Int, edit rng: random.Rng) -> Text {
+  counting = rng.below(stages.size)
+  var text = "cores {cores};"
+  for i, stage in stages {
+    text += "routine r{i} {stage.cost}; queue q{i} {[0, 40, 700, 3000][rng.below(4)]};"
+    text += "thread t{i} {stage.threads};"
+    if i > 0 { text += "pop q{i - 1};" }
+    text += "run r{i};"
+    if i < stages.size - 1 { text += "push q{i};" }
+    if i == counting { text += "done;" }
+  }
+
+  text
+}
+
 // Makes up a pipeline of up to three stages, with routines a, b and c. Costs are small, so that
 // threads often act in the same cycle. Only a tangled one can deadlock: it also takes locks in
 // either order, and has stray steps that use a queue or a barrier. In half of them, threads may
