@@ -3,7 +3,6 @@
 // it can warm up further and count again.
 import random
 import ./agenda { Time }
-import ./checks
 import ./circuits { Circuit }
 import ./delays { Account }
 import ./machine { Machine, Reading, Speedups, Usage }
@@ -155,7 +154,7 @@ pub fn Bench.observe(self, trial: Int, speedups: Speedups?) -> Details {
   }
 }
 
-fn Bench.seed_for(self, trial: Int) -> i128 { (i128(@seed) << 32) + trial }
+pub fn Bench.seed_for(self, trial: Int) -> i128 { (i128(@seed) << 32) + trial }
 
 fn Bench.is_out_of_patience(self, so_far: Reading) -> Bool {
   patience = @patience else return true
@@ -225,7 +224,7 @@ fn Bench.is_worth_waiting(self, bunches: [Bunch], details: Details) -> Bool {
 }
 
 // Returns the groups that could affect the throughput, and have a thread with fewer laps than this.
-fn Bench.groups_short_of(self, laps: Int, details: Details) -> List<GroupId> {
+pub fn Bench.groups_short_of(self, laps: Int, details: Details) -> List<GroupId> {
   influential = @workload.influential_groups()
   var short = Set<GroupId>()
   for thread, group in @workload.thread_groups() {
@@ -280,92 +279,4 @@ fn difference(start: Reading, end: Reading) -> Details {
 fn warm_up_length(length: Int, seed: i128) -> Int {
   var rng = random.stream(seed, workloads.thread_limit)  // No thread has this stream.
   rng.between(length / 4, length / 2)
-}
-
-const ample_jobs = 4000
-const ample_jobs_per_thread = 40
-const ample_laps = 40
-const ample_calls_per_routine = 100
-const affordable_calls = 1_000_000
-
-// Tries 1, 2, 5, 10, 20 cycles and so on, until an experiment sees plenty of jobs, of laps of even
-// the slowest thread and of calls of even the rarest routine, or until a longer one would take too
-// long to simulate or to settle.
-pub fn choose_length(
-  workload: Workload,
-  seed: Int,
-  min_jobs: Int,
-  affordable: Int = affordable_calls,
-) -> Int {
-  var bench = Bench { workload, length: 1, seed, min_jobs }
-  while bench.length < length_limit {
-    if bench.length_for_burst(1, affordable) is some(shorter) { return shorter }
-
-    // Jobs may come far more slowly once the queues have settled. Waiting for that is costly, so
-    // it's only done for a length that looks long enough without it, or is costly anyway.
-    pilot = bench.observe(0, none)
-    patient = Bench { ..bench, patience: settling_calls }
-    if bench.is_long_enough(pilot, affordable)
-        and patient.is_long_enough(patient.observe(0, none), affordable) {
-      if pilot.laps.all(laps => laps >= min_laps) { return bench.length }
-      break
-    }
-
-    bench.length = round_length(bench.length + 1)
-  }
-
-  // A thread that has barely been seen may yet set off a burst, which a check's longer runs reach.
-  bench.length_for_burst(checks.length_factor, affordable) else bench.length
-}
-
-// Rounds up to one of 1, 2, 5, 10, 20 and so on.
-fn round_length(cycles: Int) -> Int {
-  var scale = 1
-  loop {
-    for digit in [1, 2, 5] {
-      if digit * scale >= cycles { return digit * scale }
-    }
-
-    scale *= 10
-  }
-}
-
-// A length is at most 2.5 times one that was affordable, so a steady program stays below this many
-// times what's affordable in each. A queue that fills within an experiment's patience can put it
-// ahead of that pace, but by less than the head start.
-const steady_pace = 3
-const head_start = 2 * settling_calls / affordable_calls
-
-// A program that starts out quiet can make any number of calls in the first length that finds it
-// busy. This looks for such a burst, in a run of this many lengths and its warm-up, and stops as
-// soon as it finds one. It returns the length that's affordable in the burst's busiest part.
-fn Bench.length_for_burst(self, lengths: Int, affordable: Int) -> Int? {
-  var machine = Machine.new(@workload, @seed_for(0))
-  end = Time(lengths * @length * 3 / 2)
-  var briefest = @length
-  loop {
-    start = machine.effective_time()
-    if machine.run_within(end, machine.effort() + affordable) { return none }
-
-    now = machine.effective_time()
-    briefest = min(briefest, now - start)
-    if machine.effort() / affordable > head_start + steady_pace * now / @length {
-      return round_length(briefest)
-    }
-  }
-}
-
-fn Bench.is_long_enough(self, pilot: Details, affordable: Int) -> Bool {
-  wanted_jobs = max(ample_jobs, ample_jobs_per_thread * @workload.thread_count())
-  called = @workload.called_routines()
-  is_ample = pilot.measurement.jobs >= wanted_jobs
-    and pilot.measurement.jobs / 2 >= @min_jobs
-    and @groups_short_of(ample_laps, pilot).is_empty()
-    and called.all(routine => pilot.usage[Int(routine)].calls >= ample_calls_per_routine)
-
-  // Many steps only end the search if waiting then shows that a queue doesn't settle.
-  is_ample
-    or pilot.usage.sum(usage => usage.calls) >= affordable
-    or (@patience is none and pilot.effort >= affordable)
-    or pilot.measurement.doubts.any(doubt => doubt is :unsettled(_))
 }

@@ -4,6 +4,7 @@ import io
 import system
 import ./checks
 import ./experiments { Bench, Deadlock }
+import ./lengths
 import ./machine { Percent, PercentOrZero, Speedups }
 import ./parser
 import ./planner { Gain, Limit }
@@ -73,7 +74,7 @@ fn load(file: cli.File) -> Workload {
 }
 
 fn set_up_bench(take workload: Workload, options: Options) -> Bench {
-  length = options.cycles else experiments.choose_length(workload, options.seed, options.min_jobs)
+  length = options.cycles else lengths.choose(workload, options.seed, options.min_jobs)
   patience: Int? = if options.cycles is none { experiments.settling_calls } else { none }
   Bench { workload, length, seed: options.seed, min_jobs: options.min_jobs, patience }
 }
