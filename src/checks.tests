@@ -73,7 +73,7 @@ test "the real runs need enough jobs too" {
 // Checks a speedup by half, in a program whose queue never gets full.
 fn check_with_queue(make: Int, use: Int, routine: Str) -> Check {
   workload = samples.parse(producing(make, use))
-  bench = Bench { workload, length: 2000, min_jobs: 10, patience: 0 }
+  bench = Bench { workload, length: 2000, min_jobs: 10, on_doubt: :wait(0) }
   check(
     bench,
     workload.routines.map(each => PercentOrZero(if each.name == routine { 50 } else { 0 })),

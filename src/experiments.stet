@@ -14,15 +14,20 @@ import ./workloads { GroupId, QueueId, Workload }
 // runs.
 pub const length_limit = 1_000_000_000_000
 
-// Unless the user sets the length, an experiment waits for queues that settle within this many
-// calls and cycles. Its last round can end four times as late, and that has to fit in a Time. The
-// calls are counted by Machine.effort, which allows for other steps.
-pub const settling_calls = 5_000_000
+// Unless the user sets the length, an experiment waits for queues that settle within this much
+// effort, as Machine.effort counts it, and this many cycles. Its last round can end four times as
+// late, and that has to fit in a Time.
+pub const settling_effort = 5_000_000
 const settling_cycles = 100_000_000_000_000
 
 // With fewer laps of a thread, the trials all see much the same part of what it does, so they can
 // agree on a wrong rate. With 10, each can start anywhere in a lap.
 pub const min_laps = 10
+
+// What an experiment does about a round whose rate may not last.
+pub type OnDoubt =
+  | warn                     // it reports that round, with warnings. This is for --cycles.
+  | wait(effort_limit: Int)  // it may run more rounds, and is inconclusive if a doubt remains
 
 // What all of a command's experiments share.
 pub data Bench {
@@ -30,9 +35,7 @@ pub data Bench {
   length: Int,  // how many effective cycles to measure
   seed: Int = 1,
   min_jobs: Int = 100,  // an experiment that completes fewer is inconclusive
-  // For how many calls to wait for the queues to settle. With none, an experiment takes
-  // whatever happens in its length, and its doubts are only warnings.
-  patience: Int? = none,
+  on_doubt: OnDoubt = :warn,
 } where length >= 1, min_jobs >= 1
 
 // A reason why a rate may not be one that the program sustains.
@@ -113,7 +116,7 @@ pub fn Bench.observe(self, trial: Int, speedups: Speedups?) -> Details {
 
   // With --cycles, nothing that's found makes it inconclusive. Without, nothing is only a warning.
   claim if succeeds {
-    if @patience is none {
+    if @on_doubt == :warn {
       result.measurement.doubts.size == 0
     } else {
       result.measurement.warnings.size == 0
@@ -124,7 +127,7 @@ pub fn Bench.observe(self, trial: Int, speedups: Speedups?) -> Details {
   var machine = Machine.new(@workload, seed, speedups)
   var warm_up = warm_up_length(@length, seed)
   loop {
-    is_last_round = @is_out_of_patience(machine.reading())
+    is_last_round = @has_waited_enough(machine.reading())
     warming = run_halves(edit machine, warm_up)
     start = machine.reading()
     machine.forget_lines()
@@ -140,7 +143,7 @@ pub fn Bench.observe(self, trial: Int, speedups: Speedups?) -> Details {
     if is_last_round or (unsettled.is_empty() and not @is_worth_waiting(bunches, details)) {
       bunched = bunches.flat_map(bunch => bunch.pool.members.map(each => Doubt.bunched(each.group)))
       found = unsettled + @slow_threads(details) + once_each(bunched)
-      if @patience is none {
+      if @on_doubt == :warn {
         details.measurement.warnings = found
       } else {
         details.measurement.doubts = found
@@ -156,9 +159,9 @@ pub fn Bench.observe(self, trial: Int, speedups: Speedups?) -> Details {
 
 pub fn Bench.seed_for(self, trial: Int) -> i128 { (i128(@seed) << 32) + trial }
 
-fn Bench.is_out_of_patience(self, so_far: Reading) -> Bool {
-  patience = @patience else return true
-  so_far.effort >= patience or so_far.clock - so_far.inserted >= settling_cycles
+fn Bench.has_waited_enough(self, so_far: Reading) -> Bool {
+  :wait(effort_limit) = @on_doubt else return true
+  so_far.effort >= effort_limit or so_far.clock - so_far.inserted >= settling_cycles
 }
 
 data Stretch { queues: List<Traffic>, circuits: List<Traffic> }
@@ -215,11 +218,12 @@ fn Bench.bunches(self, machine: Machine, start: Reading, details: Details) -> Li
     .filter(bunch => bunch.pool.laps_among(start.laps) < bunch.needed_laps)
 }
 
-// The measurement shows what a lap costs, so there's no need to use up the patience to find out.
+// The measurement shows what a lap costs, so there's no need to wait until the limit to find out.
 fn Bench.is_worth_waiting(self, bunches: [Bunch], details: Details) -> Bool {
-  patience = @patience else return false
+  :wait(effort_limit) = @on_doubt else return false
   not bunches.is_empty() and bunches.all(bunch => {
-    i128(bunch.needed_laps) * details.effort <= i128(patience) * bunch.pool.laps_among(details.laps)
+    i128(bunch.needed_laps) * details.effort
+      <= i128(effort_limit) * bunch.pool.laps_among(details.laps)
   })
 }
 

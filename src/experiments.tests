@@ -22,8 +22,8 @@ test "an experiment measures what a real speedup does, and each thread accounts 
   seed: u32,
   percents: [machine.PercentOrZero; 3],
 ) {
-  patience: Int? = each(none, 2000)
-  bench = Bench { workload: samples.generate(seed, false), length: 2000, seed, patience }
+  on_doubt = each(OnDoubt.warn, OnDoubt.wait(2000))
+  bench = Bench { workload: samples.generate(seed, false), length: 2000, seed, on_doubt }
   paused = bench.observe(0, Speedups { percents, method: :virtual })
   lowered = bench.observe(0, Speedups { percents, method: :real })
   inserted = paused.measurement.inserted
@@ -34,7 +34,7 @@ test "an experiment measures what a real speedup does, and each thread accounts 
 }
 
 test "delays are still subtracted exactly after waiting for a queue" (percent: machine.Percent) {
-  bench = Bench { workload: samples.parse(backlog(1000)), length: 4000, patience: 9000 }
+  bench = Bench { workload: samples.parse(backlog(1000)), length: 4000, on_doubt: :wait(9000) }
   routine = workloads.RoutineId.at(bench.workload.routines, each(0, 1))
   paused = bench.observe(0, Speedups.only(bench.workload, routine, percent, :virtual))
   lowered = bench.measure(0, Speedups.only(bench.workload, routine, percent, :real))
@@ -56,8 +56,10 @@ test "a deadlocked program has no measurement" {
   expect Bench { workload, length: 100, seed: 1 }.observe(0, none) fails Deadlock { .. }
 }
 
-fn measure_patiently(lines: Str, trial: Int, patience: Int = 9000) -> Measurement {
-  Bench { workload: samples.parse(lines), length: 4000, patience }.measure(trial, none)
+fn measure_patiently(lines: Str, trial: Int, effort_limit: Int = 9000) -> Measurement {
+  Bench { workload: samples.parse(lines), length: 4000, on_doubt: :wait(effort_limit) }.measure(
+    trial, none,
+  )
 }
 
 fn label(doubt: Doubt) -> Text {
@@ -88,7 +90,7 @@ test "past the limit, an experiment names each queue that's still filling, and h
       thread saver; pop second; run store
       """,
     0,
-    patience: each(0, 9000),
+    effort_limit: each(0, 9000),
   )
   expect found.doubts.map(doubt => label(doubt)) == ["queue 1", "queue 2"]
   expect found.jobs == 400 and found.throughput(100) is none
@@ -110,13 +112,18 @@ test "the wait for a queue is limited, whatever steps the threads spend it on" (
     thread producer; run make; push q; done; {padding(edit rng)}
     thread consumer; pop q; run use; {padding(edit rng)}
     """)
-  bench = Bench { workload, length: 250_000, seed, min_jobs: 10, patience: 2000 }
+  bench = Bench { workload, length: 250_000, seed, min_jobs: 10, on_doubt: :wait(2000) }
   expect bench.measure(0, none).doubts.size == doubts
 }
 
 fn gives_up_after(effort: Int, clock: Int, inserted: Int) -> Bool {
-  bench = Bench { workload: samples.parse(two_workers), length: 1, patience: settling_calls }
-  bench.is_out_of_patience(Reading {
+  bench = Bench {
+    workload: samples.parse(two_workers),
+    length: 1,
+    on_doubt: :wait(settling_effort),
+  }
+
+  bench.has_waited_enough(Reading {
     clock,
     inserted,
     jobs: 0,
@@ -158,7 +165,7 @@ test "a queue that only starts to fill once another is full is waited for too" (
     thread consumer; pop first; run use; push second
     thread saver; pop second; run store
     """
-  expect measure_patiently(lines, trial, patience: 50_000).throughput(100) == 50_000.0
+  expect measure_patiently(lines, trial, effort_limit: 50_000).throughput(100) == 50_000.0
 }
 
 test "a queue that fills and then drains is waited for" (trial: u8) {
@@ -170,7 +177,7 @@ test "a queue that fills and then drains is waited for" (trial: u8) {
     thread consumer; pop items; run use; done
     thread logger; pop logs; run log
     """
-  expect measure_patiently(lines, trial, patience: 50_000).throughput(100) == 50_000.0
+  expect measure_patiently(lines, trial, effort_limit: 50_000).throughput(100) == 50_000.0
 }
 
 test "bursts don't hide a queue that fills slowly" (trial: u8) {
@@ -179,7 +186,7 @@ test "bursts don't hide a queue that fills slowly" (trial: u8) {
     thread producer 50; run make; push q; done
     thread consumer; pop q; run use
     """
-  bench = Bench { workload: samples.parse(lines), length: 40_000, patience: 50_000 }
+  bench = Bench { workload: samples.parse(lines), length: 40_000, on_doubt: :wait(50_000) }
   expect bench.measure(trial, none).jobs == 2000
 }
 
@@ -203,7 +210,10 @@ test "however threads put items back, the rate is the one that lasts" (seed: u32
 
   // In the long run, the slower of the acceptor and the finisher sets the pace.
   length = 12 * max(1000, finish)
-  found = Bench { workload, length, seed, min_jobs: 10, patience: settling_calls }.observe(0, none)
+  found = Bench { workload, length, seed, min_jobs: 10, on_doubt: :wait(settling_effort) }.observe(
+    0,
+    none,
+  )
   expect 11 <= found.measurement.jobs <= 12
 
   // A poller that seldom gets an item is too slow for this length. There's no other doubt.
@@ -221,7 +231,7 @@ test "requests and replies that only go round have nothing to wait for" (trial: 
     thread client 8; run ask; push requests; pop replies; sleep 1..99
     thread server; pop requests; run serve; push replies; done
     """
-  expect measure_patiently(lines, trial, patience: 0).doubts.is_empty()
+  expect measure_patiently(lines, trial, effort_limit: 0).doubts.is_empty()
 }
 
 test "a queue between evenly matched threads settles, though it never fills" (trial: u8) {
@@ -230,7 +240,7 @@ test "a queue between evenly matched threads settles, though it never fills" (tr
     thread producer; run a; push q; done
     thread consumer; pop q; run a
     """
-  expect measure_patiently(lines, trial, patience: 200_000).doubts.is_empty()
+  expect measure_patiently(lines, trial, effort_limit: 200_000).doubts.is_empty()
 }
 
 test "waiting finds a deadlock that only comes once a queue is full" {
@@ -266,20 +276,23 @@ test "a pool that works in batches gets the rate that a far longer run ends up a
   lasting = Bench { ..bench, length: 20 * bench.length }.measure(4, none).jobs
 
   // Chance alone moves one trial by over 1%, so this pools four, as a profile does.
-  found =
-    List.filled_by(4, trial => Bench { ..bench, patience: settling_calls }.measure(trial, none))
+  found = List.filled_by(
+    4,
+    trial => Bench { ..bench, on_doubt: :wait(settling_effort) }.measure(trial, none),
+  )
   expect doubts_in(found).is_empty()
   expect (F64(5 * found.sum(each => each.jobs)) / F64(lasting) - 1.0).abs() <= 0.02
 }
 
 // Twenty workers that stand in line need 100 laps each, which take 10,000 calls in all.
-fn pool_doubts(patience: Int, min_jobs: Int) -> List<Text> {
+fn pool_doubts(effort_limit: Int, min_jobs: Int) -> List<Text> {
   workload = samples.parse("""
     cores 21; routine read 10; routine work 5; queue q 99
     thread reader; run read; push q
     thread worker 20; pop q; pop q; pop q; pop q; run work; done
     """)
-  found = Bench { workload, length: 16_000, min_jobs, patience }.measure(0, none)
+  found =
+    Bench { workload, length: 16_000, min_jobs, on_doubt: :wait(effort_limit) }.measure(0, none)
   found.doubts.map(doubt => label(doubt))
 }
 
@@ -296,15 +309,16 @@ test "a pool whose threads only stood in line as they started has nothing to wai
     cores 99; routine a 1; routine b 100..300; lock l
     thread t 30; acquire l; run a; release l; run b; acquire l; release l; done
     """
-  expect measure_patiently(lines, 0, patience: 0).doubts.is_empty()
+  expect measure_patiently(lines, 0, effort_limit: 0).doubts.is_empty()
 }
 
 // Follows the rule in README.md, on the plain machine. It shares only the first warm-up's length.
 fn measure_plainly(bench: Bench, speedup: Speedups?) -> Measurement {
   var machine = PlainMachine.new(bench.workload, bench.seed << 32, speedup)
+  effort_limit = if bench.on_doubt is :wait(limit) { limit } else { 0 }
   var start = 0, warm_up = warm_up_length(bench.length, bench.seed << 32)
   loop {
-    calls_before = max(machine.calls, machine.steps / 8)
+    effort_before = max(machine.calls, machine.steps / 8)
     stretches = [warm_up / 2, warm_up, warm_up + bench.length / 2, warm_up + bench.length]
     var traffic = List<List<Traffic>>(), warm = (0, 0, 0), warm_laps = List<Int>()
     for i, end in stretches {
@@ -326,7 +340,7 @@ fn measure_plainly(bench: Bench, speedup: Speedups?) -> Measurement {
       }
     }
 
-    if doubts.is_empty() or calls_before >= (bench.patience else 0) {
+    if doubts.is_empty() or effort_before >= effort_limit {
       // Every thread of a generated program has a `done`, or uses a queue.
       var first = 0
       for i, group in bench.workload.groups {
@@ -342,8 +356,8 @@ fn measure_plainly(bench: Bench, speedup: Speedups?) -> Measurement {
         jobs: machine.jobs - warm.0,
         elapsed: machine.clock - warm.1,
         inserted: machine.inserted - warm.2,
-        doubts: if bench.patience is none { [] } else { doubts },
-        warnings: if bench.patience is none { doubts } else { [] },
+        doubts: if bench.on_doubt == :warn { [] } else { doubts },
+        warnings: if bench.on_doubt == :warn { doubts } else { [] },
       }
     }
 
@@ -361,11 +375,11 @@ test "an experiment reports the round that README.md says it does" (
   routine = workloads.RoutineId.at(workload.routines, rng.below(3))
   speedup = percent.map(saved => Speedups.only(workload, routine, saved, :virtual))
 
-  patience = rng.between(1, 150)
-  bench = Bench { workload, length: rng.between(50, 300), seed, min_jobs: 5, patience }
+  on_doubt = OnDoubt.wait(rng.between(1, 150))
+  bench = Bench { workload, length: rng.between(50, 300), seed, min_jobs: 5, on_doubt }
   expect bench.measure(0, speedup) == measure_plainly(bench, speedup)
 
-  with_cycles = Bench { ..bench, patience: none }
+  with_cycles = Bench { ..bench, on_doubt: :warn }
   expect with_cycles.measure(0, speedup) == measure_plainly(with_cycles, speedup)
 }
 
@@ -376,7 +390,7 @@ test "a queue that swings between the same levels has settled in the first round
     thread t; push q; run a; push q; run a; push q; run a; pop q; run a; pop q; run a; pop q; run a
     done
     """
-  expect measure_patiently(lines, trial, patience: 0).doubts.is_empty()
+  expect measure_patiently(lines, trial, effort_limit: 0).doubts.is_empty()
 }
 
 // Two workers do 400 jobs each, beside a thread with these steps.
@@ -419,7 +433,13 @@ test "whatever the length, a rate allows for a thread that holds the others up n
     thread worker; acquire l; run work; release l; done
     thread janitor; run sleep; acquire l; run compact; release l
     """)
-  bench = Bench { workload, length: rng.between(5000, 100_000), seed, patience: settling_calls }
+  bench = Bench {
+    workload,
+    length: rng.between(5000, 100_000),
+    seed,
+    on_doubt: :wait(settling_effort),
+  }
+
   routine = workloads.RoutineId.at(workload.routines, 0)
   speedup = percent.map(saved => Speedups.only(workload, routine, saved, :virtual))
 

@@ -1,7 +1,7 @@
 // Chooses how long a program's experiments are, when there's no --cycles to say.
 import ./agenda { Time }
 import ./checks
-import ./experiments { Bench, Details, length_limit, min_laps, settling_calls }
+import ./experiments { Bench, Details, length_limit, min_laps, settling_effort }
 import ./machine { Machine }
 import ./workloads { Workload }
 
@@ -27,7 +27,7 @@ pub fn choose(
     // Jobs may come far more slowly once the queues have settled. Waiting for that is costly, so
     // it's only done for a length that looks long enough without it, or is costly anyway.
     pilot = bench.observe(0, none)
-    patient = Bench { ..bench, patience: settling_calls }
+    patient = Bench { ..bench, on_doubt: :wait(settling_effort) }
     if is_long_enough(bench, pilot, affordable)
         and is_long_enough(patient, patient.observe(0, none), affordable) {
       if pilot.laps.all(laps => laps >= min_laps) { return bench.length }
@@ -54,10 +54,10 @@ fn round_length(cycles: Int) -> Int {
 }
 
 // A length is at most 2.5 times one that was affordable, so a steady program stays below this many
-// times what's affordable in each. A queue that fills within an experiment's patience can put it
+// times what's affordable in each. A queue that fills while an experiment would wait can put it
 // ahead of that pace, but by less than the head start.
 const steady_pace = 3
-const head_start = 2 * settling_calls / affordable_calls
+const head_start = 2 * settling_effort / affordable_calls
 
 // A program that starts out quiet can make any number of calls in the first length that finds it
 // busy. This looks for such a burst, in a run of this many lengths and its warm-up, and stops as
@@ -89,6 +89,6 @@ fn is_long_enough(bench: Bench, pilot: Details, affordable: Int) -> Bool {
   // Many steps only end the search if waiting then shows that a queue doesn't settle.
   is_ample
     or pilot.usage.sum(usage => usage.calls) >= affordable
-    or (bench.patience is none and pilot.effort >= affordable)
+    or (bench.on_doubt == :warn and pilot.effort >= affordable)
     or pilot.measurement.doubts.any(doubt => doubt is :unsettled(_))
 }

@@ -101,7 +101,7 @@ test "the chosen length shows the true rate, however the work is bunched" (
   )
 
   length = choose(workload, seed, 100)
-  bench = Bench { workload, length, seed, patience: settling_calls }
+  bench = Bench { workload, length, seed, on_doubt: :wait(settling_effort) }
   routine = workloads.RoutineId.at(workload.routines, 0)
   speedup = percent.map(saved => Speedups.only(workload, routine, saved, :virtual))
 

@@ -74,9 +74,13 @@ fn load(file: cli.File) -> Workload {
 }
 
 fn set_up_bench(take workload: Workload, options: Options) -> Bench {
-  length = options.cycles else lengths.choose(workload, options.seed, options.min_jobs)
-  patience: Int? = if options.cycles is none { experiments.settling_calls } else { none }
-  Bench { workload, length, seed: options.seed, min_jobs: options.min_jobs, patience }
+  Options { seed, min_jobs, .. } = options
+  if options.cycles is some(length) {
+    return Bench { workload, length, seed, min_jobs, on_doubt: :warn }
+  }
+
+  length = lengths.choose(workload, seed, min_jobs)
+  Bench { workload, length, seed, min_jobs, on_doubt: :wait(experiments.settling_effort) }
 }
 
 // Reads words such as `decode 30 filter 50`, and returns each routine's number, if it was given

@@ -13,7 +13,7 @@ fn generate_request(seed: Int) -> Request {
       length: rng.between(200, 600),
       seed,
       min_jobs: rng.between(1, 8),
-      patience: if rng.chance(0.25) { 100 } else { none },
+      on_doubt: if rng.chance(0.25) { :wait(100) } else { :warn },
     },
     wanted: Gain(rng.between(1, 80)),
     limits: List.filled_by(3, _ => PercentOrZero(10 * rng.between(0, 9))),

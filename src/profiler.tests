@@ -100,7 +100,7 @@ test "a speedup that crowds out the jobs is a loss, or inconclusive if too few a
 
 test "a queue that only fails to settle under a speedup still rules out any advice" {
   workload = samples.parse(samples.producer_and_consumer(20, 10, 1_000_000))
-  found = profile(Bench { workload, length: 4000, patience: 1000 })
+  found = profile(Bench { workload, length: 4000, on_doubt: :wait(1000) })
   expect found.baseline == 50_000.0
   expect found.curves[1].points.map(point => point.estimate is none) == [false, true, true]
   expect found.inconclusive == 8 and found.doubts.size == 1 and found.advice() == :inconclusive

@@ -23,7 +23,7 @@ test "every report names the queues that hadn't settled" {
     thread consumer; pop q; run use; push r
     thread saver; pop r; run store
     """)
-  bench = Bench { workload, length: 2000, patience: 0 }
+  bench = Bench { workload, length: 2000, on_doubt: :wait(0) }
   routine = RoutineId.at(workload.routines, 0)
   speedup = Speedups.only(workload, routine, 50, :virtual)
 
@@ -51,7 +51,7 @@ test "a report names the threads that made too few laps, after any queues" {
     thread consumer 2; pop q; run use
     thread janitor; run use; push q
     """)
-  bench = Bench { workload, length: 2000, patience: 0 }
+  bench = Bench { workload, length: 2000, on_doubt: :wait(0) }
   expect outcome(bench, bench.measure(0, none)).ends_with(
     "(queue q hadn't settled, and threads consumer, janitor went through their steps fewer than 10 times)"
   )

@@ -193,9 +193,9 @@ test "with --cycles, any command warns of just what would make its experiments i
   program = pipeline_of(stages, [2, 12][rng.below(2)], edit rng)
     + "routine nap {nap / 2}..{nap * 3 / 2}; thread napper; run nap; {"done".repeat(rng.below(2))}"
 
-  // With no patience, an experiment has the same one round, and is inconclusive if that fails.
+  // With a limit of 0, an experiment has the same one round, and is inconclusive if that fails.
   workload = samples.parse(program)
-  bench = Bench { workload, length, seed, min_jobs: rng.between(1, 20), patience: 0 }
+  bench = Bench { workload, length, seed, min_jobs: rng.between(1, 20), on_doubt: :wait(0) }
   routine = RoutineId.at(workload.routines, rng.below(workload.routines.size))
   speedup = Speedups.only(workload, routine, Percent(rng.between(1, 90)), :virtual)
 
