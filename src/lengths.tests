@@ -67,7 +67,7 @@ test "however late a program gets busy, even a check's longer runs are affordabl
     thread worker {rng.between(1, 10)}; run work; acquire l; release l; done
     {ticker}
     """)
-  length = choose(workload, seed, 100, affordable: 1000)
+  length = choose(workload, seed, 100, Budget { calls: 1000, effort: 1000 })
 
   // With its warm-up, such a run has up to 15 lengths. At a steady pace, that's up to 37,500 calls.
   var machine = Machine.new(workload, seed)
