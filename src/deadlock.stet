@@ -25,15 +25,15 @@ fn Machine.stuck_threads(self) -> List<Int> {
   claim every thread in result { @timeline.is_waiting(thread) }
 
   prove every lock in @locks {
-    every thread in lock.waiters.items() { @places(thread) > 0 }
+    every thread in lock.line.waiters.items() { @places(thread) > 0 }
   }
 
   prove every queue in @queues {
-    every thread in queue.pushers.items() { @places(thread) > 0 }
+    every thread in queue.pushers.waiters.items() { @places(thread) > 0 }
   }
 
   prove every queue in @queues {
-    every thread in queue.poppers.items() { @places(thread) > 0 }
+    every thread in queue.poppers.waiters.items() { @places(thread) > 0 }
   }
 
   prove every barrier in @barriers {
@@ -53,10 +53,10 @@ fn Machine.stuck_threads(self) -> List<Int> {
       match step {
         :release(id) => {
           edit lock = locks[Int(id)]
-          if lock.holder == thread { move_all(edit lock.waiters, edit live) }
+          if lock.holder == thread { move_all(edit lock.line.waiters, edit live) }
         }
-        :push(id) => move_all(edit queues[Int(id)].poppers, edit live)
-        :pop(id) => move_all(edit queues[Int(id)].pushers, edit live)
+        :push(id) => move_all(edit queues[Int(id)].poppers.waiters, edit live)
+        :pop(id) => move_all(edit queues[Int(id)].pushers.waiters, edit live)
         :wait(id) => {
           edit barrier = barriers[Int(id)]
           barrier.members -= 1
@@ -78,8 +78,10 @@ spec fn Machine.are_all_waiting(
   queues: [QueueState],
   barriers: [BarrierState],
 ) -> Bool {
-  (every lock in locks { @are_waiting(lock.waiters) })
-    and (every queue in queues { @are_waiting(queue.pushers) and @are_waiting(queue.poppers) })
+  (every lock in locks { @are_waiting(lock.line.waiters) })
+    and (every queue in queues {
+      @are_waiting(queue.pushers.waiters) and @are_waiting(queue.poppers.waiters)
+    })
     and (every barrier in barriers { @are_waiting(barrier.waiters) })
 }
 
@@ -88,8 +90,10 @@ spec fn Machine.are_waiting(self, line: Waiters) -> Bool {
 }
 
 fn all_waiters(locks: [LockState], queues: [QueueState], barriers: [BarrierState]) -> List<Int> {
-  locks.flat_map(lock => lock.waiters.into_list())
-    + queues.flat_map(queue => queue.pushers.into_list() + queue.poppers.into_list())
+  locks.flat_map(lock => lock.line.waiters.into_list())
+    + queues.flat_map(
+      queue => queue.pushers.waiters.into_list() + queue.poppers.waiters.into_list()
+    )
     + barriers.flat_map(barrier => barrier.waiters.into_list())
 }
 

@@ -164,29 +164,23 @@ fn Bench.has_waited_enough(self, so_far: Reading) -> Bool {
   so_far.effort >= effort_limit or so_far.clock - so_far.inserted >= settling_cycles
 }
 
-data Stretch { queues: List<Traffic>, circuits: List<Traffic> }
-
-fn run_halves(edit machine: Machine, cycles: Int) -> List<Stretch> {
+fn run_halves(edit machine: Machine, cycles: Int) -> List<List<Traffic>> {
   proved require machine.is_sound()
   claim machine.is_sound() and machine.now() == (old machine).now() + cycles
 
   start = machine.effective_time()
   machine.run_until(Time(start + cycles / 2))
-  first = take_stretch(edit machine)
+  first = machine.take_traffic()
   machine.run_until(Time(start + cycles))
-  [first, take_stretch(edit machine)]
-}
-
-fn take_stretch(edit machine: Machine) -> Stretch {
-  Stretch { queues: machine.take_traffic(), circuits: machine.take_circuit_traffic() }
+  [first, machine.take_traffic()]
 }
 
 // The stretches have to include the warm-up's, or a queue that got full partway through the
 // measurement would pass, and so would another queue that this had only just set moving.
-fn Bench.unsettled_queues(self, circuits: [Circuit], stretches: [Stretch]) -> List<Doubt> {
+fn Bench.unsettled_queues(self, circuits: [Circuit], stretches: [List<Traffic>]) -> List<Doubt> {
   var unsettled = Set<QueueId>()
   for i in 0..@workload.queues.size {
-    if not settling.has_settled(stretches.map(stretch => stretch.queues[i])) {
+    if not settling.has_settled(stretches.map(stretch => stretch[i])) {
       unsettled.add(QueueId.at(@workload.queues, i))
     }
   }
@@ -194,7 +188,7 @@ fn Bench.unsettled_queues(self, circuits: [Circuit], stretches: [Stretch]) -> Li
   for i, circuit in circuits {
     // Where one queue is plainly the cause, the others aren't named.
     if circuit.queues.any(queue => unsettled.has(queue)) { continue }
-    if not settling.has_settled(stretches.map(stretch => stretch.circuits[i])) {
+    if not settling.has_settled(stretches.map(stretch => stretch[@workload.queues.size + i])) {
       unsettled.extend(circuit.queues)
     }
   }

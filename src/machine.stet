@@ -3,7 +3,7 @@
 // A thread keeps its core until it blocks or reaches the end of its steps, where it gives way
 // unless its first step is a sleep. Cores, locks and queues serve their waiters in order of
 // arrival, and threads that act in the same cycle go by number.
-part deadlock, waiting
+part deadlock, records, waiting
 
 import random
 import ./agenda { Time }
@@ -53,47 +53,9 @@ type Thread {
   rng: random.Rng,
 }
 
-type LockState { holder: Int? = none, waiters: Waiters = Deque(), most_waiters: Int = 0 }
-
-type QueueState {
-  items: Int = 0,
-  pushers: Waiters = Deque(),
-  poppers: Waiters = Deque(),
-  most_pushers: Int = 0,
-  most_poppers: Int = 0,
-  traffic: Traffic = Traffic {},
-}
-  // No level escapes the record that says whether the queue has settled.
-  claim @traffic.lowest <= @items <= @traffic.highest
-
-// What a circuit holds, counting the items that threads will put back. It changes as a lap ends.
-type Stock { items: Int = 0, traffic: Traffic = Traffic {} }
-  claim @traffic.lowest <= @items <= @traffic.highest
-
-fn Stock.add(edit self, items: Int) {
-  @items += items
-  @traffic.lowest = min(@traffic.lowest, @items)
-  @traffic.highest = max(@traffic.highest, @items)
-  @traffic.pushes += max(items, 0)
-}
-
+type LockState { holder: Int? = none, line: Line = Line {} }
+type QueueState { level: Level = Level {}, pushers: Line = Line {}, poppers: Line = Line {} }
 type BarrierState { members: Int, waiters: Waiters = Deque() }
-
-pub data Usage { calls: Int = 0, cycles: Int = 0 }
-
-// A call takes about as long to simulate as this many steps that don't block.
-const steps_per_call = 8
-
-// The machine's totals since it started.
-pub data Reading {
-  clock: Int,
-  inserted: Int,
-  jobs: Int,
-  effort: Int,
-  usage: List<Usage>,
-  accounts: List<Account>,
-  laps: List<Int>,  // for each thread
-}
 
 pub type Machine {
   timeline: Timeline,
@@ -111,7 +73,7 @@ pub type Machine {
   queues: List<QueueState>,
   barriers: List<BarrierState>,
   pub readonly circuits: List<Circuit>,
-  stocks: List<Stock>,                // for each circuit
+  circuit_levels: List<Level>,
   additions: List<List<(Int, Int)>>,  // for each group: a circuit, and what a lap adds to it
 }
 
@@ -146,7 +108,7 @@ pub fn Machine.new(workload: Workload, seed: i128, speedups: Speedups? = none) -
     locks: workload.locks.map(_ => LockState {}),
     queues: workload.queues.map(_ => QueueState {}),
     barriers: barriers_of(workload),
-    stocks: found.map(_ => Stock {}),
+    circuit_levels: found.map(_ => Level {}),
     circuits: found,
     additions,
   }
@@ -181,83 +143,9 @@ pub fn Machine.effective_time(self) -> Int { @timeline.effective_time() }
 
 pub spec fn Machine.now(self) -> Int { @timeline.now() }
 
-// How much it has had to simulate, in calls. It goes by the steps if those come to more.
-pub fn Machine.effort(self) -> Int { max(@calls, @steps / steps_per_call) }
-
-pub fn Machine.reading(self) -> Reading {
-  claim result.clock == @timeline.clock and result.inserted == @timeline.ledger.total
-  claim result.clock - result.inserted == @now()
-
-  Reading {
-    clock: @timeline.clock,
-    inserted: @timeline.ledger.total,
-    jobs: @jobs,
-    effort: @effort(),
-    usage: @usage_so_far(),
-    accounts: List.filled_by(@threads.size, thread => @timeline.ledger.statement(thread)),
-    laps: @threads.map(thread => thread.laps),
-  }
-}
-
-// Leaves out the cycles that the calls in progress have yet to run.
-fn Machine.usage_so_far(self) -> List<Usage> {
-  var usage = @usage
-  for thread, end in @timeline.busy_until {
-    if end <= @timeline.clock { continue }
-    :run(routine) = @latest_step(thread) else panic("only a routine takes time")
-    usage[Int(routine)].cycles -= end - @timeline.clock
-  }
-
-  usage
-}
-
 // The step that a thread is busy with, or blocked at.
 fn Machine.latest_step(self, thread: Int) -> Step {
   @code[@threads[thread].next_step - 1] else panic("the thread has taken a step")
-}
-
-// Returns each queue's traffic since the last call.
-pub fn Machine.take_traffic(edit self) -> List<Traffic> {
-  claim if (old self).is_sound() { @is_sound() }
-
-  var taken = List<Traffic>()
-  for edit queue in @queues {
-    taken.push(replace(edit queue.traffic, Traffic { lowest: queue.items, highest: queue.items }))
-  }
-
-  taken
-}
-
-// The same for each circuit.
-pub fn Machine.take_circuit_traffic(edit self) -> List<Traffic> {
-  claim if (old self).is_sound() { @is_sound() }
-
-  var taken = List<Traffic>()
-  for edit stock in @stocks {
-    taken.push(replace(edit stock.traffic, Traffic { lowest: stock.items, highest: stock.items }))
-  }
-
-  taken
-}
-
-// Returns the most threads that have stood in line at this step at once, since `forget_lines`.
-pub fn Machine.longest_line(self, step: Step) -> Int {
-  match step {
-    :acquire(lock) => @locks[Int(lock)].most_waiters
-    :push(queue) => @queues[Int(queue)].most_pushers
-    :pop(queue) => @queues[Int(queue)].most_poppers
-    :run(_) | :sleep(_, _) | :release(_) | :wait(_) | :done => 0
-  }
-}
-
-pub fn Machine.forget_lines(edit self) {
-  claim if (old self).is_sound() { @is_sound() }
-
-  for edit lock in @locks { lock.most_waiters = lock.waiters.size }
-  for edit queue in @queues {
-    queue.most_pushers = queue.pushers.size
-    queue.most_poppers = queue.poppers.size
-  }
 }
 
 // Runs everything that happens before the effective time reaches the deadline.
@@ -315,11 +203,7 @@ inline fn Machine.take_steps(edit self, thread: Int) {
 
     step = @code[at] else {
       at = @threads[thread].first_step
-      @threads[thread].laps += 1
-      if not @stocks.is_empty() {
-        for (circuit, items) in @additions[@threads[thread].group] { @stocks[circuit].add(items) }
-      }
-
+      @count_lap(thread)
       if @runnable.is_empty() or @code[at] is some(:sleep(_, _)) { continue }
       @runnable.push_back(thread)
       break
@@ -442,8 +326,7 @@ fn Machine.acquire(edit self, thread: Int, id: LockId) -> Bool {
 
   edit lock = @locks[Int(id)]
   if lock.holder is not none {
-    lock.waiters.push_back(thread)
-    lock.most_waiters = max(lock.most_waiters, lock.waiters.size)
+    lock.line.join(thread)
     return false
   }
 
@@ -456,7 +339,7 @@ fn Machine.release(edit self, id: LockId) {
   claim @is_sound() and only_wakes(old @timeline, @timeline)
 
   edit lock = @locks[Int(id)]
-  lock.holder = lock.waiters.pop_front()
+  lock.holder = lock.line.waiters.pop_front()
   if lock.holder is some(next) { @wake(next) }
 }
 
@@ -467,15 +350,13 @@ fn Machine.push(edit self, thread: Int, id: QueueId) -> Bool {
     and not @needs_core(thread)
 
   edit queue = @queues[Int(id)]
-  queue.traffic.pushes += 1
-  if queue.poppers.pop_front() is some(popper) {
+  queue.level.count_pushes(1)
+  if queue.poppers.waiters.pop_front() is some(popper) {
     @wake(popper)
-  } else if queue.items < @workload.queues[id].capacity {
-    queue.items += 1
-    queue.traffic.highest = max(queue.traffic.highest, queue.items)
+  } else if queue.level.items < @workload.queues[id].capacity {
+    queue.level.move_by(1)
   } else {
-    queue.pushers.push_back(thread)
-    queue.most_pushers = max(queue.most_pushers, queue.pushers.size)
+    queue.pushers.join(thread)
     return false
   }
 
@@ -489,14 +370,12 @@ fn Machine.pop(edit self, thread: Int, id: QueueId) -> Bool {
     and not @needs_core(thread)
 
   edit queue = @queues[Int(id)]
-  if queue.pushers.pop_front() is some(pusher) {
+  if queue.pushers.waiters.pop_front() is some(pusher) {
     @wake(pusher)  // Its item replaces the one that's taken.
-  } else if queue.items > 0 {
-    queue.items -= 1
-    queue.traffic.lowest = min(queue.traffic.lowest, queue.items)
+  } else if queue.level.items > 0 {
+    queue.level.move_by(-1)
   } else {
-    queue.poppers.push_back(thread)
-    queue.most_poppers = max(queue.most_poppers, queue.poppers.size)
+    queue.poppers.join(thread)
     return false
   }
 

@@ -51,12 +51,15 @@ test "a queue's traffic has the levels that it reached between the ends of a str
     """)
   var machine = Machine.new(workload, 1)
   machine.run_until(5)
-  expect machine.take_traffic() == [Traffic { lowest: 0, highest: 2, pushes: 2 }]
+  expect machine.take_traffic()[..workload.queues.size]
+    == [Traffic { lowest: 0, highest: 2, pushes: 2 }]
 
   // It starts and ends this stretch with two items.
   machine.run_until(25)
-  expect machine.take_traffic() == [Traffic { lowest: 1, highest: 4, pushes: 3 }]
-  expect machine.take_traffic() == [Traffic { lowest: 2, highest: 2, pushes: 0 }]
+  expect machine.take_traffic()[..workload.queues.size]
+    == [Traffic { lowest: 1, highest: 4, pushes: 3 }]
+  expect machine.take_traffic()[..workload.queues.size]
+    == [Traffic { lowest: 2, highest: 2, pushes: 0 }]
 }
 
 test "a circuit's traffic leaves out the items that are put back" {
@@ -68,9 +71,11 @@ test "a circuit's traffic leaves out the items that are put back" {
     """)
   var machine = Machine.new(workload, 1)
   machine.run_until(45)
-  expect machine.take_circuit_traffic() == [Traffic { lowest: 0, highest: 3, pushes: 4 }]
+  expect machine.take_traffic()[workload.queues.size..]
+    == [Traffic { lowest: 0, highest: 3, pushes: 4 }]
   machine.run_until(79)
-  expect machine.take_circuit_traffic() == [Traffic { lowest: 3, highest: 5, pushes: 3 }]
+  expect machine.take_traffic()[workload.queues.size..]
+    == [Traffic { lowest: 3, highest: 5, pushes: 3 }]
 }
 
 test "the longest line is remembered until it's forgotten, and then starts from those still in it" {
@@ -174,7 +179,7 @@ test "the machine agrees with one that goes cycle by cycle, and has no delay cou
     expect machine.reading().usage.map(usage => usage.cycles) == plain.routine_cycles
     expect machine.reading().laps == plain.laps()
     expect (machine.calls, machine.steps) == (plain.calls, plain.steps)
-    expect machine.take_traffic() == plain.take_traffic()
+    expect machine.take_traffic()[..workload.queues.size] == plain.take_traffic()
   }
 }
 

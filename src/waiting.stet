@@ -23,9 +23,10 @@ spec fn Machine.places(self, thread: Int) -> Int {
   claim result >= 0
 
   @runnable.items().count_of(thread)
-    + @locks.sum(lock => lock.waiters.items().count_of(thread))
+    + @locks.sum(lock => lock.line.waiters.items().count_of(thread))
     + @queues.sum(
-      queue => queue.pushers.items().count_of(thread) + queue.poppers.items().count_of(thread)
+      queue => queue.pushers.waiters.items().count_of(thread)
+        + queue.poppers.waiters.items().count_of(thread)
     )
     + @barriers.sum(barrier => barrier.waiters.items().count_of(thread))
 }
