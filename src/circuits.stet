@@ -3,16 +3,22 @@
 import graph
 import ./workloads { QueueId, Workload }
 
+pub type CircuitId = index of Circuits.all
+
 // Queues whose items can come back to them, either directly or through each other.
-pub data Circuit {
-  queues: List<QueueId>,
-  // for each group that uses them: how many more items it pushes than it pops, in one lap
-  additions: Map<Int, Int> = Map(),
+pub data Circuit { queues: List<QueueId> }
+
+// How many more items a thread pushes to a circuit than it pops from it, in one lap.
+pub data Addition { circuit: CircuitId, items: Int }
+
+pub data Circuits {
+  all: List<Circuit>,
+  additions: List<List<Addition>>,  // for each group: one for each circuit that it uses
 }
 
 type Node = queue(QueueId) | group(Int)
 
-pub fn find(workload: Workload) -> List<Circuit> {
+pub fn find(workload: Workload) -> Circuits {
   var flows = Map<(Node, Node), Int>()
   for index, group in workload.groups {
     for step in group.steps {
@@ -23,21 +29,29 @@ pub fn find(workload: Workload) -> List<Circuit> {
 
   edges = flows.keys()
   nodes = Set.of(edges.flat_map(((from, to)) => [from, to])).keys()
-  var circuits = List<Circuit>(), circuit_of = Map<Node, Int>()
+  var found = Circuits { all: [], additions: workload.groups.map(_ => List<Addition>()) }
+  var circuit_of = Map<Node, CircuitId>()
   for component in graph.strongly_connected_components(nodes, edges) {
     if component.size == 1 { continue }
     queues = component.filter_map(node => if node is :queue(queue) { queue } else { none })
-    for queue in queues { circuit_of[:queue(queue)] = circuits.size }
-    circuits.push(Circuit { queues })
-  }
-
-  for (from, to), count in flows {
-    if from is :group(group) and circuit_of.get(to) is some(circuit) {
-      circuits[circuit].additions.get_or_insert(group, 0) += count
-    } else if to is :group(group) and circuit_of.get(from) is some(circuit) {
-      circuits[circuit].additions.get_or_insert(group, 0) -= count
+    found.all.push(Circuit { queues })
+    for queue in queues {
+      circuit_of[:queue(queue)] = CircuitId.at(found.all, found.all.size - 1)
     }
   }
 
-  circuits
+  var net_items = Map<(Int, CircuitId), Int>()
+  for (from, to), count in flows {
+    if from is :group(group) and circuit_of.get(to) is some(circuit) {
+      net_items.get_or_insert((group, circuit), 0) += count
+    } else if to is :group(group) and circuit_of.get(from) is some(circuit) {
+      net_items.get_or_insert((group, circuit), 0) -= count
+    }
+  }
+
+  for (group, circuit), items in net_items {
+    found.additions[group].push(Addition { circuit, items })
+  }
+
+  found
 }

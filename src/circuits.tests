@@ -6,12 +6,16 @@ fn circuits_of(threads: [Str]) -> List<(Text, List<Int>)> {
   var lines = "cores 1; routine r 1; queue a 1; queue b 1; queue c 1"
   for i, steps in threads { lines += "; thread t{i}; run r; done; {steps}" }
   workload = samples.parse(lines)
-  find(workload)
-    .map(
-      circuit => (
-        circuit.queues.map(queue => workload.queues[queue].name).sorted().join(" "),
-        List.filled_by(threads.size, i => circuit.additions.get(i) else 0),
-      )
+  found = find(workload)
+  List
+    .filled_by(
+      found.all.size,
+      i => (
+        found.all[i].queues.map(queue => workload.queues[queue].name).sorted().join(" "),
+        found.additions.map(
+          own => own.filter(each => Int(each.circuit) == i).sum(each => each.items)
+        ),
+      ),
     )
     .sorted()
 }

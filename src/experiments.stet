@@ -137,7 +137,7 @@ pub fn Bench.observe(self, trial: Int, speedups: Speedups?) -> Details {
       fail Deadlock { message: "deadlock{cause}: {places}" }
     }
 
-    unsettled = @unsettled_queues(machine.circuits, warming + measuring)
+    unsettled = @unsettled_queues(machine.circuits.all, warming + measuring)
     var details = difference(start, machine.reading())
     bunches = @bunches(machine, start, details)
     if is_last_round or (unsettled.is_empty() and not @is_worth_waiting(bunches, details)) {

@@ -7,7 +7,7 @@ part deadlock, records, waiting
 
 import random
 import ./agenda { Time }
-import ./circuits { Circuit }
+import ./circuits { Circuits }
 import ./delays { Account }
 import ./settling { Traffic }
 import ./timeline { Timeline }
@@ -72,9 +72,8 @@ pub type Machine {
   locks: List<LockState>,
   queues: List<QueueState>,
   barriers: List<BarrierState>,
-  pub readonly circuits: List<Circuit>,
+  pub readonly circuits: Circuits,
   circuit_levels: List<Level>,
-  additions: List<List<(Int, Int)>>,  // for each group: a circuit, and what a lap adds to it
 }
 
 pub fn Machine.new(workload: Workload, seed: i128, speedups: Speedups? = none) -> Machine {
@@ -92,11 +91,6 @@ pub fn Machine.new(workload: Workload, seed: i128, speedups: Speedups? = none) -
   }
 
   found = circuits.find(workload)
-  var additions = workload.groups.map(_ => List<(Int, Int)>())
-  for index, circuit in found {
-    for group, items in circuit.additions { additions[group].push((index, items)) }
-  }
-
   var machine = Machine {
     timeline: Timeline.new(threads.size),
     usage: workload.routines.map(_ => Usage {}),
@@ -108,9 +102,8 @@ pub fn Machine.new(workload: Workload, seed: i128, speedups: Speedups? = none) -
     locks: workload.locks.map(_ => LockState {}),
     queues: workload.queues.map(_ => QueueState {}),
     barriers: barriers_of(workload),
-    circuit_levels: found.map(_ => Level {}),
+    circuit_levels: found.all.map(_ => Level {}),
     circuits: found,
-    additions,
   }
 
   for thread in 0..machine.threads.size {
