@@ -1,7 +1,8 @@
 // Checks a prediction, by really lowering the routines' cycle costs.
 import parallel
 import ./estimates { Estimate, Trial }
-import ./experiments { Bench, Doubt }
+import ./experiments { Bench }
+import ./judging { Doubt }
 import ./machine { PercentOrZero, Speedups }
 
 // With the same random numbers and length, a real speedup gives exactly what a virtual one does,

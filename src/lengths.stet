@@ -1,7 +1,8 @@
 // Chooses how long a program's experiments are, when there's no --cycles to say.
 import ./agenda { Time }
 import ./checks
-import ./experiments { Bench, Details, length_limit, min_laps, settling_effort }
+import ./experiments { Bench, Details, length_limit, settling_effort }
+import ./judging { groups_short_of, min_laps }
 import ./machine { Machine }
 import ./workloads { Workload }
 
@@ -64,11 +65,13 @@ fn final_length(bench: Bench, stop: Stop, budget: Budget) -> Int {
 // It saw plenty of jobs, of laps of even the slowest thread and of calls of even the rarest
 // routine.
 fn is_ample(bench: Bench, details: Details) -> Bool {
-  wanted_jobs = max(ample_jobs, ample_jobs_per_thread * bench.workload.thread_count())
-  called = bench.workload.called_routines()
+  workload = bench.workload
+  wanted_jobs = max(ample_jobs, ample_jobs_per_thread * workload.thread_count())
+  called = workload.called_routines()
   details.measurement.jobs >= wanted_jobs
     and details.measurement.jobs / 2 >= bench.min_jobs
-    and bench.groups_short_of(ample_laps, details).is_empty()
+    and groups_short_of(ample_laps, details.laps, workload, workload.influential_groups())
+      .is_empty()
     and called.all(routine => details.usage[Int(routine)].calls >= ample_calls_per_routine)
 }
 

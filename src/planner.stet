@@ -4,7 +4,8 @@ part plan_rules
 import parallel
 import ./checks
 import ./estimates { Estimate, Trial }
-import ./experiments { Bench, Doubt, Measurement }
+import ./experiments { Bench, Measurement }
+import ./judging { Doubt }
 import ./machine { PercentOrZero, Speedups }
 
 // Limits and planned speedups are multiples of this.
@@ -170,7 +171,7 @@ fn Predictor.predict(self, percents: [PercentOrZero], edit warnings: List<Doubt>
 
   trials = @trials(percents)
   measurements = trials.flat_map(trial => [trial.baseline, trial.sped_up])
-  warnings = experiments.once_each(warnings + experiments.warnings_in(measurements))
+  warnings = judging.once_each(warnings + experiments.warnings_in(measurements))
   estimates.estimate(trials, @bench.min_jobs)
     else fail Inconclusive { doubts: experiments.doubts_in(measurements) }
 }

@@ -16,9 +16,8 @@ pub data Pool { step: Step, members: List<Member> }
 // Its batch is how many times it has that step.
 pub data Member { group: GroupId, first_thread: Int, threads: Int, batch: Int }
 
-// It leaves out the threads that can't affect the jobs.
-pub fn find(workload: Workload) -> List<Pool> {
-  influential = workload.influential_groups()
+// Only the influential groups can be members.
+pub fn find(workload: Workload, influential: Set<GroupId>) -> List<Pool> {
   var pools = Map<Step, List<Member>>(), first_thread = 0
   for i, group in workload.groups {
     id = GroupId.at(workload.groups, i)

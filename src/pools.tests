@@ -1,7 +1,9 @@
 import ./samples
 
 fn pools_of(threads: Str) -> List<Pool> {
-  find(samples.parse("cores 999; routine a 1; queue q 1; queue r 1; lock l; barrier b; {threads}"))
+  workload =
+    samples.parse("cores 999; routine a 1; queue q 1; queue r 1; lock l; barrier b; {threads}")
+  find(workload, workload.influential_groups())
 }
 
 test "threads are only a pool if they repeat a step that has a line, and could affect the jobs" {

@@ -2,7 +2,8 @@
 // routines that might still be among the best.
 import parallel
 import ./estimates { Estimate, Trial }
-import ./experiments { Bench, Details, Doubt, Measurement }
+import ./experiments { Bench, Details, Measurement }
+import ./judging { Doubt }
 import ./machine { Percent, Speedups, Usage }
 import ./workloads { RoutineId }
 

@@ -6,7 +6,7 @@ pub data Usage { calls: Int = 0, cycles: Int = 0 }
 // A call takes about as long to simulate as this many steps that don't block.
 const steps_per_call = 8
 
-// The machine's totals since it started.
+// The machine's totals since it started, or between two readings.
 pub data Reading {
   clock: Int,
   inserted: Int,
@@ -32,6 +32,30 @@ pub fn Machine.reading(self) -> Reading {
     usage: @usage_so_far(),
     accounts: List.filled_by(@threads.size, thread => @timeline.ledger.statement(thread)),
     laps: @threads.map(thread => thread.laps),
+  }
+}
+
+// Returns what has happened since an earlier reading.
+pub fn Reading.since(self, start: Reading) -> Reading {
+  claim result.clock == @clock - start.clock
+  claim result.inserted == @inserted - start.inserted
+
+  Reading {
+    clock: @clock - start.clock,
+    inserted: @inserted - start.inserted,
+    jobs: @jobs - start.jobs,
+    effort: @effort - start.effort,
+    usage: List.filled_by(@usage.size, i => Usage {
+      calls: @usage[i].calls - start.usage[i].calls,
+      cycles: @usage[i].cycles - start.usage[i].cycles,
+    }),
+    accounts: List.filled_by(@accounts.size, i => Account {
+      ..@accounts[i],
+      own: @accounts[i].own - start.accounts[i].own,
+      paused: @accounts[i].paused - start.accounts[i].paused,
+      sat_through: @accounts[i].sat_through - start.accounts[i].sat_through,
+    }),
+    laps: List.filled_by(@laps.size, i => @laps[i] - start.laps[i]),
   }
 }
 

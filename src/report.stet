@@ -4,7 +4,8 @@ part chart
 import unicode
 import ./checks { Check }
 import ./estimates { Estimate }
-import ./experiments { Bench, Details, Doubt, Measurement }
+import ./experiments { Bench, Details, Measurement }
+import ./judging { Doubt }
 import ./machine { Speedups, Usage }
 import ./planner { Gain, Outcome, Plan }
 import ./profiler { Curve, Profile }
@@ -173,7 +174,7 @@ fn reasons(bench: Bench, doubts: [Doubt]) -> Text {
   if not threads.is_empty() {
     steps = if threads.size == 1 { "its steps" } else { "their steps" }
     parts.push(
-      "{listed("thread", threads)} went through {steps} fewer than {experiments.min_laps} times"
+      "{listed("thread", threads)} went through {steps} fewer than {judging.min_laps} times"
     )
   }
 

@@ -1,7 +1,8 @@
 // With --cycles, a command warns of any rate that may not last.
 import random
 import server/scenarios { CommandResult }
-import ../experiments { Bench, Doubt }
+import ../experiments { Bench }
+import ../judging { Doubt }
 import ../machine { Percent, Speedups }
 import ../main { output_for, reported_rate, result_for }
 import ../samples { Stage, balanced, logger, pipeline_of, producing }
