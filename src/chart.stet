@@ -4,14 +4,15 @@ part of report
 const bar_width = 40
 
 pub fn causal_profile(bench: Bench, profile: Profile) -> Text {
+  wording = inconclusive_wording(bench, profile.doubts, experiment_count: profile.inconclusive)
   baseline = if profile.baseline is some(throughput) {
     "{rate(throughput)} {rate_unit}"
   } else {
-    inconclusive(bench, profile.doubts)
+    wording.for_figure
   }
 
   var text = """
-    {advice(bench, profile)}
+    {headline(bench, profile, wording)}
 
     Baseline: {baseline}
     {counted(profile.experiments, "experiment")} of {counted(bench.length, "cycle")} each
@@ -26,7 +27,7 @@ pub fn causal_profile(bench: Bench, profile: Profile) -> Text {
   text
 }
 
-fn advice(bench: Bench, profile: Profile) -> Text {
+fn headline(bench: Bench, profile: Profile, wording: InconclusiveWording) -> Text {
   match profile.advice() {
     :optimize(curve) => {
       name = bench.workload.routines[curve.routine].name
@@ -38,8 +39,7 @@ fn advice(bench: Bench, profile: Profile) -> Text {
       }
     }
     :nothing_helps => "No routine, sped up alone, clearly averages a gain of {signed_percent(profiler.worthwhile_gain)} or more."
-    :inconclusive if not profile.doubts.is_empty() => doubtful_conclusion(bench, profile.doubts)
-    :inconclusive => "Inconclusive: {counted(profile.inconclusive, "experiment")} completed {too_few(bench)}. Try more --cycles."
+    :inconclusive => wording.conclusion
   }
 }
 

@@ -1,5 +1,5 @@
 // Words and lays out what each command prints.
-part chart
+part chart, reasons
 
 import unicode
 import ./checks { Check }
@@ -24,7 +24,7 @@ pub fn busy_profile(bench: Bench, details: Details) -> Text {
     ])
   }
 
-  "{outcome(bench, details.measurement)}\n\n{named_numbers(rows)}"
+  "{jobs_and_rate(bench, details.measurement)}\n\n{named_numbers(rows)}"
 }
 
 // One experiment's arithmetic, and what became of its delays in each thread.
@@ -51,7 +51,7 @@ pub fn experiment(bench: Bench, speedups: Speedups, details: Details) -> Text {
     Experiment: {bench.describe(speedups)}
 
     {subtraction}
-    {outcome(bench, measurement)}
+    {jobs_and_rate(bench, measurement)}
 
     {named_numbers(rows)}
     """
@@ -60,15 +60,16 @@ pub fn experiment(bench: Bench, speedups: Speedups, details: Details) -> Text {
 pub fn check(bench: Bench, speedups: Speedups, checked: Check) -> Text {
   real_length = bench.length * checks.length_factor
   whose = if speedups.percents.count(percent => percent > 0) == 1 { "its" } else { "their" }
+  wording = inconclusive_wording(bench, checked.doubts)
   rows: List<List<Text>> = [
     [
       "predicted",
-      gain_or_label(bench, checked.predicted, checked.doubts),
+      gain_or_label(checked.predicted, wording),
       "{checks.predicted_trials} runs of {counted(bench.length, "cycle")}, delaying the other threads",
     ],
     [
       "real",
-      gain_or_label(bench, checked.real, checked.doubts),
+      gain_or_label(checked.real, wording),
       "{checks.real_trials} runs of {counted(real_length, "cycle")}, with {whose} costs lowered",
     ],
   ]
@@ -76,7 +77,7 @@ pub fn check(bench: Bench, speedups: Speedups, checked: Check) -> Text {
   conclusion = match checked.verdict() {
     :confirmed => "Confirmed: they agree, within their margins of error."
     :refuted => "Refuted: they differ by more than their margins of error. Try more --cycles."
-    :inconclusive => why_inconclusive(bench, checked.doubts)
+    :inconclusive => wording.conclusion
   }
 
   """
@@ -94,7 +95,7 @@ pub fn plan(bench: Bench, wanted: Gain, searched: Outcome) -> Text {
     :found(found) => found_plan(bench, wanted, found)
     :out_of_reach(estimate) =>
       "No plan found: with every routine at its limit, the gain is {gain_and_margin(estimate)}.\n"
-    :inconclusive(why) => "{why_inconclusive(bench, why.doubts)}\n"
+    :inconclusive(why) => "{inconclusive_wording(bench, why.doubts).conclusion}\n"
   }
 }
 
@@ -121,78 +122,17 @@ fn found_plan(bench: Bench, wanted: Gain, found: Plan) -> Text {
     """
 }
 
-// It's kept apart from the report. There's none if there's nothing to warn of.
-pub fn warning(bench: Bench, warnings: [Doubt]) -> Text? {
-  claim (result is none) == (warnings.size == 0)
-
-  if warnings.is_empty() { return none }
-  "warning: {reasons(bench, warnings)}, so these rates may not last"
-}
-
-fn outcome(bench: Bench, measurement: Measurement) -> Text {
-  conclusion = match measurement.throughput(bench.min_jobs) {
+fn jobs_and_rate(bench: Bench, measurement: Measurement) -> Text {
+  figure = match measurement.throughput(bench.min_jobs) {
     some(throughput) => "{rate(throughput)} {rate_unit}"
-    none if measurement.doubts.is_empty() => "inconclusive ({too_few(bench)})"
-    none => "inconclusive ({reasons(bench, measurement.doubts)})"
+    none => inconclusive_wording(bench, measurement.doubts).for_experiment
   }
 
-  "{counted(measurement.jobs, "job")} in {counted(measurement.effective(), "cycle")}: {conclusion}"
+  "{counted(measurement.jobs, "job")} in {counted(measurement.effective(), "cycle")}: {figure}"
 }
 
-// Labels one figure in a report of many experiments. If any of them had a doubt, that
-// may or may not be why, so the reason is left to the report's conclusion.
-fn inconclusive(bench: Bench, doubts: [Doubt]) -> Text {
-  if doubts.is_empty() { "inconclusive ({too_few(bench)})" } else { "inconclusive" }
-}
-
-fn why_inconclusive(bench: Bench, doubts: [Doubt]) -> Text {
-  if doubts.is_empty() {
-    return "Inconclusive: too few jobs were completed. Try more --cycles."
-  }
-
-  doubtful_conclusion(bench, doubts)
-}
-
-// Longer experiments answer for a slow thread or a pool, but a queue has already been waited for.
-fn doubtful_conclusion(bench: Bench, doubts: [Doubt]) -> Text {
-  hint = if doubts.any(doubt => doubt is :unsettled(_)) { "" } else { " Try more --cycles." }
-  "Inconclusive: {reasons(bench, doubts)}.{hint}"
-}
-
-fn reasons(bench: Bench, doubts: [Doubt]) -> Text {
-  var queues = List<Text>(), threads = List<Text>(), bunched = List<Text>()
-  for doubt in doubts {
-    match doubt {
-      :unsettled(queue) => queues.push(bench.workload.queues[queue].name)
-      :too_few_laps(group) => threads.push(bench.workload.groups[group].name)
-      :bunched(group) => bunched.push(bench.workload.groups[group].name)
-    }
-  }
-
-  var parts = List<Text>()
-  if not queues.is_empty() { parts.push("{listed("queue", queues)} hadn't settled") }
-  if not threads.is_empty() {
-    steps = if threads.size == 1 { "its steps" } else { "their steps" }
-    parts.push(
-      "{listed("thread", threads)} went through {steps} fewer than {judging.min_laps} times"
-    )
-  }
-
-  if not bunched.is_empty() {
-    parts.push("the batches of {listed("thread", bunched)} hadn't had time to spread out")
-  }
-
-  parts.join(", and ")
-}
-
-fn listed(noun: Str, names: [Text]) -> Text {
-  "{noun}{if names.size == 1 { "" } else { "s" }} {names.join(", ")}"
-}
-
-fn too_few(bench: Bench) -> Text { "fewer than {counted(bench.min_jobs, "job")}" }
-
-fn gain_or_label(bench: Bench, estimate: Estimate?, doubts: [Doubt]) -> Text {
-  found = estimate else return inconclusive(bench, doubts)
+fn gain_or_label(estimate: Estimate?, wording: InconclusiveWording) -> Text {
+  found = estimate else return wording.for_figure
   gain_and_margin(found)
 }
 

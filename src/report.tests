@@ -52,7 +52,7 @@ test "a report names the threads that made too few laps, after any queues" {
     thread janitor; run use; push q
     """)
   bench = Bench { workload, length: 2000, on_doubt: :wait(0) }
-  expect outcome(bench, bench.measure(0, none)).ends_with(
+  expect jobs_and_rate(bench, bench.measure(0, none)).ends_with(
     "(queue q hadn't settled, and threads consumer, janitor went through their steps fewer than 10 times)"
   )
 }
