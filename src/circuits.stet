@@ -13,7 +13,7 @@ pub data Addition { circuit: CircuitId, items: Int }
 
 pub data Circuits {
   all: List<Circuit>,
-  additions: List<List<Addition>>,  // for each group: one for each circuit that it uses
+  additions: List<List<Addition>>,  // for each group: one for each circuit that its laps change
 }
 
 type Node = queue(QueueId) | group(Int)
@@ -50,7 +50,7 @@ pub fn find(workload: Workload) -> Circuits {
   }
 
   for (group, circuit), items in net_items {
-    found.additions[group].push(Addition { circuit, items })
+    if items != 0 { found.additions[group].push(Addition { circuit, items }) }
   }
 
   found

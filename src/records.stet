@@ -107,11 +107,11 @@ inline fn Machine.count_lap(edit self, thread: Int) {
 
   // This test is only for speed. Most programs have no circuit, and it saves them a lookup each
   // lap.
-  if @circuit_levels.is_empty() { return }
+  if @circuits.all.is_empty() { return }
   for addition in @circuits.additions[@threads[thread].group] {
     edit level = @circuit_levels[Int(addition.circuit)]
     level.move_by(addition.items)
-    level.count_pushes(max(addition.items, 0))
+    if addition.items > 0 { level.count_pushes(addition.items) }
   }
 }
 
