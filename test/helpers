@@ -1,4 +1,5 @@
-# Shell functions that the scripts share.
+# Shell functions that the scripts share. Here and in the scripts, write_NAME saves a program in the
+# file NAME.
 
 # Runs a command, saves what it prints in the files out and err, and checks its exit code.
 expect_exit() {
@@ -14,4 +15,32 @@ expect_exit() {
 
 expect_text() {
   grep -qF -- "$2" "$1" || { echo "expected '$2' in $1, but got: $(cat "$1")"; exit 1; }
+}
+
+# Checks that the warning is all that's on standard error.
+expect_warning() {
+  echo "whatif: warning: $1, so these rates may not last" | diff - err
+}
+
+# Prints the step $2, $1 times.
+repeated() {
+  yes "$2" | head -n "$1"
+}
+
+# Its workers could do 1,000 jobs per million cycles, but its logger can only keep up with 800.
+write_logger() {
+  capacity=$1
+  cat > logger <<END
+cores 8
+routine handle 4000
+routine write_log 1250
+queue lines $capacity
+thread worker 4
+  run handle
+  push lines
+  done
+thread logger
+  pop lines
+  run write_log
+END
 }

@@ -5,10 +5,25 @@ set -eu
 
 # The janitor holds the lock for three quarters of the time, so the program sustains 2,500 jobs per
 # million cycles. But until the janitor first wakes, it does 10,000.
-printf 'cores 4\nroutine parse 30..50\nroutine insert 50..70\n' > janitor
-printf 'routine sleep 300000000\nroutine compact 900000000\nlock db\n' >> janitor
-printf 'thread worker\nrun parse\nacquire db\nrun insert\nrelease db\ndone\n' >> janitor
-printf 'thread janitor\nrun sleep\nacquire db\nrun compact\nrelease db\n' >> janitor
+cat > janitor <<END
+cores 4
+routine parse 30..50
+routine insert 50..70
+routine sleep 300000000
+routine compact 900000000
+lock db
+thread worker
+  run parse
+  acquire db
+  run insert
+  release db
+  done
+thread janitor
+  run sleep
+  acquire db
+  run compact
+  release db
+END
 reason='thread janitor went through its steps fewer than 10 times'
 
 expect_exit 0 "$PROGRAM" run janitor
@@ -27,7 +42,15 @@ expect_exit 0 "$PROGRAM" run janitor --cycles 12000000000
 expect_text out '2,500 jobs per million cycles'
 
 # These threads are as slow, but they share nothing with the worker, not even a core.
-printf 'cores 4\nroutine handle 100\nroutine backup 1000000000\n' > backups
-printf 'thread worker\nrun handle\ndone\nthread archiver 3\nrun backup\n' >> backups
+cat > backups <<END
+cores 4
+routine handle 100
+routine backup 1000000000
+thread worker
+  run handle
+  done
+thread archiver 3
+  run backup
+END
 expect_exit 0 "$PROGRAM" run backups
 expect_text out '10,000 jobs per million cycles'

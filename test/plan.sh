@@ -29,15 +29,33 @@ expect_exit 1 "$PROGRAM" plan "$video" 40 decode 20 --limit 50
 echo 'No plan found: with every routine at its limit, the gain is +25.0% ±0.1.' | diff - out
 
 # The queue only fills once the search has lowered `use`, and it never gets full.
-printf 'cores 2\nroutine make 20\nroutine use 20\nqueue q 1000000000\n' > roomy
-printf 'thread producer\nrun make\npush q\ndone\nthread consumer\npop q\nrun use\n' >> roomy
+cat > roomy <<END
+cores 2
+routine make 20
+routine use 20
+queue q 1000000000
+thread producer
+  run make
+  push q
+  done
+thread consumer
+  pop q
+  run use
+END
 expect_exit 1 "$PROGRAM" plan roomy 20
 echo "Inconclusive: queue q hadn't settled." | diff - out
 diff /dev/null err
 
 # The most threads and the highest costs, with every routine inserting delays at once.
-printf 'cores 4096\nroutine a 1000000000\nroutine b 1000000000\n' > largest
-printf 'thread t 4096\nrun a\nrun b\ndone\n' >> largest
+cat > largest <<END
+cores 4096
+routine a 1000000000
+routine b 1000000000
+thread t 4096
+  run a
+  run b
+  done
+END
 expect_exit 0 "$PROGRAM" experiment largest a 99 b 99 --cycles 100000000000
 expect_text out '20,480,000 jobs in 100,000,000,000 cycles'
 expect_exit 0 "$PROGRAM" plan largest 899 --cycles 2000000000

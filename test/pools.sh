@@ -3,11 +3,25 @@
 set -eu
 . "$(dirname "$0")/helpers"
 
-# Writes a program with $1 workers, which each pop four rows and then work for $2 cycles.
+# Each worker pops four rows, and then works on them.
 write_pool() {
-  printf 'cores 4\nroutine read 800..1200\nroutine work %s\nqueue rows 16\n' "$2" > pool
-  printf 'thread reader\nrun read\npush rows\nthread worker %s\n' "$1" >> pool
-  printf 'pop rows\npop rows\npop rows\npop rows\nrun work\ndone\n' >> pool
+  workers=$1 cycles=$2
+  cat > pool <<END
+cores 4
+routine read 800..1200
+routine work $cycles
+queue rows 16
+thread reader
+  run read
+  push rows
+thread worker $workers
+  pop rows
+  pop rows
+  pop rows
+  pop rows
+  run work
+  done
+END
 }
 
 # Checks that the rate that was printed is within 2% of the given one.
@@ -51,7 +65,7 @@ done
 write_pool 256 6400..9600
 expect_exit 0 "$PROGRAM" run pool --cycles 100000000
 expect_text out '20,479 jobs in 100,000,000 cycles: 204.8 jobs per million cycles'
-echo "whatif: warning: $reason, so these rates may not last" | diff - err
+expect_warning "$reason"
 
 expect_exit 0 "$PROGRAM" run pool --cycles 10000000000
 expect_rate 246.2

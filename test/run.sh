@@ -23,18 +23,39 @@ expect_exit 0 "$PROGRAM" check "$examples/thumbnails.txt" update_index 30
 expect_text out Confirmed
 
 # The most threads, the highest cost and the largest speedup, for a tenth of the longest length.
-printf 'cores 4096\nroutine a 1000000000\nthread t 4096\nrun a\ndone\n' > largest
+cat > largest <<END
+cores 4096
+routine a 1000000000
+thread t 4096
+  run a
+  done
+END
 expect_exit 0 "$PROGRAM" experiment largest a 99 --cycles 100000000000
 expect_text out '40,960,000 jobs in 100,000,000,000 cycles'
 
 # The most threads and the longest sleep, for the longest length.
-printf 'cores 4096\nroutine a 1000000000\nthread t 4096\nrun a\nsleep 1000000000\ndone\n' > sleepiest
+cat > sleepiest <<END
+cores 4096
+routine a 1000000000
+thread t 4096
+  run a
+  sleep 1000000000
+  done
+END
 expect_exit 0 "$PROGRAM" experiment sleepiest a 75 --cycles 1000000000000
 expect_text out '3,276,800 jobs in 1,000,000,000,000 cycles'
 
 # Enough jobs would take hours to simulate, so the search for a length has to give up.
-printf 'cores 2\nroutine spin 1\nroutine job 1000000000\n' > rare
-printf 'thread a\nrun spin\nthread b\nrun job\ndone\n' >> rare
+cat > rare <<END
+cores 2
+routine spin 1
+routine job 1000000000
+thread a
+  run spin
+thread b
+  run job
+  done
+END
 expect_exit 0 "$PROGRAM" profile rare
 expect_text out 'Inconclusive: 48 experiments completed fewer than 100 jobs.'
 

@@ -3,14 +3,6 @@
 set -eu
 . "$(dirname "$0")/helpers"
 
-# Writes a program with a queue of the given capacity. Its workers could do 1,000 jobs per million
-# cycles, but its logger can only keep up with 800.
-write_logger() {
-  printf 'cores 8\nroutine handle 4000\nroutine write_log 1250\nqueue lines %s\n' "$1" > logger
-  printf 'thread worker 4\nrun handle\npush lines\ndone\n' >> logger
-  printf 'thread logger\npop lines\nrun write_log\n' >> logger
-}
-
 for capacity in 1024 2048 4096 8192; do
   write_logger $capacity
   expect_exit 0 "$PROGRAM" profile logger
@@ -36,9 +28,19 @@ write_log  800,000  1,000,000,000  23.8%
 END
 
 # Until the queue is full, the producers take more than their share of the cores.
-printf 'cores 2\nroutine produce 90..110\nroutine consume 290..310\nqueue q 10000\n' > shared
-printf 'thread producer 2\nrun produce\npush q\n' >> shared
-printf 'thread consumer 2\npop q\nrun consume\ndone\n' >> shared
+cat > shared <<END
+cores 2
+routine produce 90..110
+routine consume 290..310
+queue q 10000
+thread producer 2
+  run produce
+  push q
+thread consumer 2
+  pop q
+  run consume
+  done
+END
 expect_exit 0 "$PROGRAM" profile shared
 expect_text out 'Baseline: 5,000 jobs per million cycles'
 
@@ -58,9 +60,25 @@ expect_text out "inconclusive (queue lines hadn't settled)"
 
 # One queue fills and halves the rate, so this length no longer sees 4,000 jobs. But the other never
 # settles, so the search for a length gives up.
-printf 'cores 3\nroutine a 10\nroutine b 20\nroutine c 40\nqueue q 9000\nqueue r 1000000000\n' > two
-printf 'thread first\nrun a\npush q\ndone\nthread second\npop q\nrun b\npush r\n' >> two
-printf 'thread third\npop r\nrun c\n' >> two
+cat > two <<END
+cores 3
+routine a 10
+routine b 20
+routine c 40
+queue q 9000
+queue r 1000000000
+thread first
+  run a
+  push q
+  done
+thread second
+  pop q
+  run b
+  push r
+thread third
+  pop r
+  run c
+END
 expect_exit 0 "$PROGRAM" run two
 expect_text out "2,500 jobs in 50,000 cycles: inconclusive (queue r hadn't settled)"
 
@@ -70,17 +88,42 @@ expect_exit 0 "$PROGRAM" run logger
 expect_text out '800.0 jobs per million cycles'
 
 # With the highest costs, it's the cycles that run out, and no clock may overflow on the way.
-printf 'cores 1\nroutine a 1000000000\nqueue q 1000000000\n' > costly
-printf 'thread producer 2\nrun a\npush q\ndone\nthread consumer\npop q\nrun a\n' >> costly
+cat > costly <<END
+cores 1
+routine a 1000000000
+queue q 1000000000
+thread producer 2
+  run a
+  push q
+  done
+thread consumer
+  pop q
+  run a
+END
 expect_exit 1 "$PROGRAM" check costly a 1
 expect_text out "Inconclusive: queue q hadn't settled."
 
 # Tasks come in twice as fast as they're finished, and a poller keeps putting them back.
 write_poller() {
-  printf 'cores 4\nroutine accept 100000\nroutine poll 100\nroutine finish 200000\n' > poller
-  printf 'queue tasks %s\nthread acceptor\nrun accept\npush tasks\ndone\n' "$1" >> poller
-  printf 'thread poller\npop tasks\nrun poll\npush tasks\n' >> poller
-  printf 'thread finisher\npop tasks\nrun finish\n' >> poller
+  capacity=$1
+  cat > poller <<END
+cores 4
+routine accept 100000
+routine poll 100
+routine finish 200000
+queue tasks $capacity
+thread acceptor
+  run accept
+  push tasks
+  done
+thread poller
+  pop tasks
+  run poll
+  push tasks
+thread finisher
+  pop tasks
+  run finish
+END
 }
 
 write_poller 2000

@@ -3,9 +3,17 @@
 set -eu
 . "$(dirname "$0")/helpers"
 
-# Prints a valid program of the given size, which is mostly a comment.
+cat > small <<END
+cores 1
+routine a 10
+thread t
+  run a
+  done
+END
+
+# Prints that program, with a comment that brings it to the given size.
 padded() {
-  { printf 'cores 1\nroutine a 10\nthread t\nrun a\ndone\n'; tr '\0' '#' < /dev/zero; } | head -c "$1"
+  { cat small; tr '\0' '#' < /dev/zero; } | head -c "$1"
 }
 
 padded 10000000 > full
@@ -15,8 +23,14 @@ cat full | expect_exit 0 "$PROGRAM" run /dev/stdin
 expect_text out '100,000 jobs per million cycles'
 
 # The most threads, with about as many of the longest sleeps as a file can hold.
-printf 'cores 4096\nroutine a 1\nthread t 4096\nrun a\ndone\n' > sleeps
-yes 'sleep 1000000000' | head -n 588000 >> sleeps
+cat > sleeps <<END
+cores 4096
+routine a 1
+thread t 4096
+  run a
+  done
+END
+repeated 588000 'sleep 1000000000' >> sleeps
 expect_exit 0 "$PROGRAM" run sleeps
 expect_text out '0 jobs in 1,000,000,000,000 cycles: inconclusive'
 

@@ -3,21 +3,29 @@
 set -eu
 . "$(dirname "$0")/helpers"
 
-# Prints a program that moves $1 rows at a time, through a queue that holds $2.
-batched() {
-  printf 'cores 4\nroutine read 900\nroutine write 1000\nqueue rows %s\n' "$2"
-  printf 'thread reader\nrun read\n'
-  yes 'push rows' | head -n "$1"
-  printf 'thread writer\n'
-  yes 'pop rows' | head -n "$1"
-  printf 'run write\ndone\n'
+# Its rows go through the queue a batch at a time.
+write_batches() {
+  batch=$1 capacity=$2
+  cat > batches <<END
+cores 4
+routine read 900
+routine write 1000
+queue rows $capacity
+thread reader
+  run read
+  $(repeated $batch 'push rows')
+thread writer
+  $(repeated $batch 'pop rows')
+  run write
+  done
+END
 }
 
 # Each of these commands takes a few seconds. The limit is on processor time, in seconds, so that
 # it's the same however busy the machine is.
 ulimit -t 120
 
-batched 500 1000000000 > batches
+write_batches 500 1000000000
 expect_exit 1 "$PROGRAM" plan batches 10
 echo "Inconclusive: queue rows hadn't settled." | diff - out
 
@@ -25,26 +33,45 @@ expect_exit 0 "$PROGRAM" profile batches
 expect_text out "Inconclusive: queue rows hadn't settled."
 
 # Here, even one round with enough jobs would take too long.
-batched 100000 1000000000000 > huge
-expect_exit 0 "$PROGRAM" profile huge
+write_batches 100000 1000000000000
+expect_exit 0 "$PROGRAM" profile batches
 expect_text out "Inconclusive: queue rows hadn't settled."
 
-batched 500 1000000 > bounded
-expect_exit 0 "$PROGRAM" profile bounded
+# This queue gets full within the limit, so there is an answer.
+write_batches 500 1000000
+expect_exit 0 "$PROGRAM" profile batches
 expect_text out 'Optimize write'
 expect_text out 'write    52.6%       +11.1%       +11.1%       +11.1%'
 
-expect_exit 0 "$PROGRAM" plan bounded 5 write 10 --limit 0
+expect_exit 0 "$PROGRAM" plan batches 5 write 10 --limit 0
 expect_text out 'Planned: 1,111 jobs per million cycles, +11.1% ±0.1'
 
-# Prints a program whose backup sleeps with a lock. $1 is a step to go before that, and $2 after.
-backed_up() {
-  printf 'cores 32\nroutine handle 400..600\nroutine commit 10\nroutine snapshot 1000\nlock db\n'
-  printf 'thread backup\n%s\nacquire db\nrun snapshot\nsleep 800000000\nrelease db\n%s\n' "$1" "$2"
-  printf 'thread worker 31\nrun handle\nacquire db\nrun commit\nrelease db\ndone\n'
+# Its backup sleeps with a lock, and can have one more step before or after that.
+write_backup() {
+  first_step=$1 last_step=$2
+  cat > backup <<END
+cores 32
+routine handle 400..600
+routine commit 10
+routine snapshot 1000
+lock db
+thread backup
+  $first_step
+  acquire db
+  run snapshot
+  sleep 800000000
+  release db
+  $last_step
+thread worker 31
+  run handle
+  acquire db
+  run commit
+  release db
+  done
+END
 }
 
-backed_up '' 'sleep 1000000000' > backup
+write_backup '' 'sleep 1000000000'
 for command in 'check backup handle 30' 'plan backup 20'; do
   expect_exit 1 "$PROGRAM" $command
   expect_text out 'Inconclusive: too few jobs were completed.'
@@ -53,6 +80,6 @@ done
 expect_exit 0 "$PROGRAM" profile backup
 expect_text out 'Inconclusive: 60 experiments completed fewer than 100 jobs.'
 
-backed_up 'sleep 1000000000' '' > later
-expect_exit 1 "$PROGRAM" check later handle 30
+write_backup 'sleep 1000000000' ''
+expect_exit 1 "$PROGRAM" check backup handle 30
 expect_text out 'Inconclusive: thread backup went through its steps fewer than 10 times.'

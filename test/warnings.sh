@@ -3,16 +3,7 @@
 set -eu
 . "$(dirname "$0")/helpers"
 
-# Checks that the warning is all that's on standard error.
-expect_warning() {
-  echo "whatif: warning: $1, so these rates may not last" | diff - err
-}
-
-# The workers could do 1,000 jobs per million cycles, but the logger can only keep up with 800.
-printf 'cores 8\nroutine handle 4000\nroutine write_log 1250\nqueue lines 8192\n' > logger
-printf 'thread worker 4\nrun handle\npush lines\ndone\n' >> logger
-printf 'thread logger\npop lines\nrun write_log\n' >> logger
-
+write_logger 8192
 expect_exit 0 "$PROGRAM" run logger --cycles 2000000
 expect_warning "queue lines hadn't settled"
 diff - out <<END
@@ -39,8 +30,19 @@ Confirmed: they agree, within their margins of error.
 END
 
 # This queue only fills with the speedup.
-printf 'cores 8\nroutine h 4000\nroutine w 500\nqueue q 1000000000\n' > roomy
-printf 'thread front 4\nrun h\npush q\nthread back\npop q\nrun w\ndone\n' >> roomy
+cat > roomy <<END
+cores 8
+routine h 4000
+routine w 500
+queue q 1000000000
+thread front 4
+  run h
+  push q
+thread back
+  pop q
+  run w
+  done
+END
 expect_exit 0 "$PROGRAM" experiment roomy h 60 --cycles 5000000
 expect_warning "queue q hadn't settled"
 diff - out <<END
@@ -61,9 +63,23 @@ back             0  30,000,000                    0
 END
 
 # The janitor holds the lock for three quarters of the time, once it has woken.
-printf 'cores 2\nroutine work 1000\nroutine sleep 300000000\nroutine sweep 900000000\n' > janitor
-printf 'lock heap\nthread worker\nacquire heap\nrun work\nrelease heap\ndone\n' >> janitor
-printf 'thread janitor\nrun sleep\nacquire heap\nrun sweep\nrelease heap\n' >> janitor
+cat > janitor <<END
+cores 2
+routine work 1000
+routine sleep 300000000
+routine sweep 900000000
+lock heap
+thread worker
+  acquire heap
+  run work
+  release heap
+  done
+thread janitor
+  run sleep
+  acquire heap
+  run sweep
+  release heap
+END
 
 expect_exit 1 "$PROGRAM" check janitor work 50
 diff /dev/null err
@@ -98,8 +114,13 @@ work     6,000,000   6,000,000,000  20.0%
 sleep           20   5,999,980,000  20.0%
 END
 
-cp logger both
-printf 'routine tick 1000000000\nthread reporter\nrun tick\npush lines\n' >> both
+# This adds a slow thread to the logger.
+cat logger - > both <<END
+routine tick 1000000000
+thread reporter
+  run tick
+  push lines
+END
 expect_exit 0 "$PROGRAM" run both --cycles 2000000
 expect_warning "queue lines hadn't settled, and thread reporter went through its steps fewer than 10 times"
 diff - out <<END
@@ -122,9 +143,18 @@ if [ -w /dev/full ]; then
 fi
 
 # However long the line gets, it names every queue.
-printf 'cores 2\nroutine a 10\nthread t\nrun a\ndone\n' > many
-for i in $(seq 5000); do printf 'queue q%s 9999\npush q%s\n' "$i" "$i"; done >> many
-printf 'thread u\nrun a\nrun a\n' >> many
-for i in $(seq 5000); do printf 'pop q%s\n' "$i"; done >> many
+cat > many <<END
+cores 2
+routine a 10
+$(seq -f 'queue q%g 9999' 5000)
+thread t
+  run a
+  done
+  $(seq -f 'push q%g' 5000)
+thread u
+  run a
+  run a
+  $(seq -f 'pop q%g' 5000)
+END
 expect_exit 0 "$PROGRAM" run many --cycles 1000
 expect_warning "queues q$(seq -s ', q' 5000) hadn't settled"
