@@ -353,12 +353,12 @@ test "whatever the length, a rate allows for a thread that holds the others up n
 ) {
   var rng = random.new(seed)
   scale = 10.pow(rng.between(2, 6))
-  sleep = scale * rng.between(2, 9)
+  scan = scale * rng.between(2, 9)
   hold = scale * rng.between(1, 9)
   workload = samples.parse("""
-    cores 2; routine compact {hold}; routine sleep {sleep}; routine work 10; lock l
+    cores 2; routine compact {hold}; routine scan {scan}; routine work 10; lock l
     thread worker; acquire l; run work; release l; done
-    thread janitor; run sleep; acquire l; run compact; release l
+    thread compactor; run scan; acquire l; run compact; release l
     """)
   bench = Bench {
     workload,
@@ -370,9 +370,9 @@ test "whatever the length, a rate allows for a thread that holds the others up n
   routine = workloads.RoutineId.at(workload.routines, 0)
   speedup = percent.map(saved => Speedups.only(workload, routine, saved, :virtual))
 
-  // The worker only gets on while the janitor sleeps.
-  period = sleep + hold * (100 - (percent else 0)) / 100
-  exact = 1e5 * F64(sleep) / F64(period)
+  // The worker only gets on while the compactor scans.
+  period = scan + hold * (100 - (percent else 0)) / 100
+  exact = 1e5 * F64(scan) / F64(period)
   match bench.measure(0, speedup).throughput(100) {
     some(rate) => expect (rate / exact - 1.0).abs() <= 1.0 / 9.0
     none => expect bench.length < 11 * period

@@ -62,11 +62,11 @@ front 4  7,500,000  22,500,000                    0
 back             0  30,000,000                    0
 END
 
-# The janitor holds the lock for three quarters of the time, once it has woken.
-cat > janitor <<END
+# The collector holds the lock for three quarters of the time, once its first call of mark has ended.
+cat > collector <<END
 cores 2
 routine work 1000
-routine sleep 300000000
+routine mark 300000000
 routine sweep 900000000
 lock heap
 thread worker
@@ -74,14 +74,14 @@ thread worker
   run work
   release heap
   done
-thread janitor
-  run sleep
+thread collector
+  run mark
   acquire heap
   run sweep
   release heap
 END
 
-expect_exit 1 "$PROGRAM" check janitor work 50
+expect_exit 1 "$PROGRAM" check collector work 50
 diff /dev/null err
 diff - out <<END
 Throughput with work sped up by 50%
@@ -89,21 +89,21 @@ Throughput with work sped up by 50%
 predicted  inconclusive  24 runs of 5,000,000,000 cycles, delaying the other threads
 real       +100.0% ±0.1  8 runs of 50,000,000,000 cycles, with its costs lowered
 
-Inconclusive: thread janitor went through its steps fewer than 10 times. Try more --cycles.
+Inconclusive: thread collector went through its steps fewer than 10 times. Try more --cycles.
 END
 
-expect_exit 0 "$PROGRAM" run janitor --cycles 10000000
-expect_warning 'thread janitor went through its steps fewer than 10 times'
+expect_exit 0 "$PROGRAM" run collector --cycles 10000000
+expect_warning 'thread collector went through its steps fewer than 10 times'
 diff - out <<END
 10,000 jobs in 10,000,000 cycles: 1,000 jobs per million cycles
 
 routine   calls      cycles   busy
 work     10,000  10,000,000  50.0%
-sleep         0  10,000,000  50.0%
+mark          0  10,000,000  50.0%
 sweep         0           0   0.0%
 END
 
-expect_exit 0 "$PROGRAM" run janitor --cycles 24000000000
+expect_exit 0 "$PROGRAM" run collector --cycles 24000000000
 diff /dev/null err
 diff - out <<END
 6,000,000 jobs in 24,000,000,000 cycles: 250.0 jobs per million cycles
@@ -111,7 +111,7 @@ diff - out <<END
 routine      calls          cycles   busy
 sweep           20  18,000,000,000  60.0%
 work     6,000,000   6,000,000,000  20.0%
-sleep           20   5,999,980,000  20.0%
+mark            20   5,999,980,000  20.0%
 END
 
 # This adds a slow thread to the logger.

@@ -1,5 +1,6 @@
 #!/bin/sh
-# Tests that the built program, $PROGRAM, answers in seconds where it can't find a lasting rate.
+# Tests that the built program, $PROGRAM, answers in seconds on programs that are costly to simulate.
+# A test belongs here if it's the time that matters, since only this script limits that.
 set -eu
 . "$(dirname "$0")/helpers"
 

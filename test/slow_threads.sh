@@ -3,13 +3,13 @@
 set -eu
 . "$(dirname "$0")/helpers"
 
-# The janitor holds the lock for three quarters of the time, so the program sustains 2,500 jobs per
-# million cycles. But until the janitor first wakes, it does 10,000.
-cat > janitor <<END
+# The compactor holds the lock for three quarters of the time, so the program sustains 2,500 jobs per
+# million cycles. But until its first scan ends, the program does 10,000.
+cat > compactor <<END
 cores 4
 routine parse 30..50
 routine insert 50..70
-routine sleep 300000000
+routine scan 300000000
 routine compact 900000000
 lock db
 thread worker
@@ -18,27 +18,27 @@ thread worker
   run insert
   release db
   done
-thread janitor
-  run sleep
+thread compactor
+  run scan
   acquire db
   run compact
   release db
 END
-reason='thread janitor went through its steps fewer than 10 times'
+reason='thread compactor went through its steps fewer than 10 times'
 
-expect_exit 0 "$PROGRAM" run janitor
+expect_exit 0 "$PROGRAM" run compactor
 expect_text out "inconclusive ($reason)"
 
-expect_exit 0 "$PROGRAM" experiment janitor compact 50
+expect_exit 0 "$PROGRAM" experiment compactor compact 50
 expect_text out "inconclusive ($reason)"
 
-expect_exit 0 "$PROGRAM" profile janitor
+expect_exit 0 "$PROGRAM" profile compactor
 expect_text out "Inconclusive: $reason. Try more --cycles."
 
-expect_exit 1 "$PROGRAM" check janitor compact 50
+expect_exit 1 "$PROGRAM" check compactor compact 50
 expect_text out "Inconclusive: $reason. Try more --cycles."
 
-expect_exit 0 "$PROGRAM" run janitor --cycles 12000000000
+expect_exit 0 "$PROGRAM" run compactor --cycles 12000000000
 expect_text out '2,500 jobs per million cycles'
 
 # These threads are as slow, but they share nothing with the worker, not even a core.
