@@ -105,7 +105,7 @@ test "the chosen length shows the true rate, however the work is bunched" (
   routine = workloads.RoutineId.at(workload.routines, 0)
   speedup = percent.map(saved => Speedups.only(workload, routine, saved, :virtual))
 
-  // No core is ever idle. The ends of an experiment may cut off one of its 40 or so batches.
+  // No core is ever idle. The ends of an experiment may cut off one of its 40 or so laps.
   exact = 1e8 * F64(cores * jobs) / F64(calls * cost * (100 - (percent else 0)))
   expect bench.measure(1, speedup).throughput(100) is some(rate)
     and (rate / exact - 1.0).abs() <= 1.0 / 39.0
