@@ -60,8 +60,7 @@
 - A profile runs 24 baselines, and tries each routine 4 times at 30%, 60% and 90%. Routines are
   ranked by their average gain at those three. One that might gain 1%, and a tenth of what the best
   does, gets 8 tries at each of 10% to 90%. One that might gain half of the best gets 24.
-- A point on a chart is inconclusive if any of its experiments is, or any baseline. An inconclusive
-  profile still exits with 0.
+- A point on a chart is inconclusive if any of its experiments is, or any baseline.
 - A margin allows for one job being cut off at the ends of an experiment, and not for many jobs that
   are completed at once.
 - A check confirms a prediction if the two margins of error overlap.

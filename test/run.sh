@@ -11,8 +11,10 @@ expect_text out 'jobs per million cycles'
 expect_exit 0 "$PROGRAM" profile "$examples/weather.txt"
 expect_text out 'Optimize simulate_ocean, even though simulate_air is the busiest routine.'
 
+# This is the first example in README.md.
 expect_exit 0 "$PROGRAM" profile "$examples/thumbnails.txt"
 expect_text out 'Optimize update_index, even though resize is the busiest routine.'
+expect_text out 'update_index  14.6%       +28.8%       +44.1%       +56.6%          216'
 
 # Experiments run on several real threads, and that mustn't show in the report.
 mv out first
